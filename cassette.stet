@@ -1,0 +1,187 @@
+// Works out what each slot of a cassette holds, from the heights at which a rising beam was broken
+// and restored. Heights are in micrometers, and slots are numbered from 0 at the bottom.
+
+pub module
+
+// A reading of the arm's 32-bit height counter.
+pub type Height = i32
+pub type Length = Int where 0 <= it < 1 << 31
+
+// The defaults are for a cassette of 25 wafers of 300 mm.
+pub data Layout {
+  slot_count: Length = 25,
+  first_seat: Height = 44_000,   // the height of the underside of a wafer in slot 0
+  pitch: Length = 10_000,        // from one seat to the next
+  thickness: Length = 775,       // of one wafer's shadow
+  seat_tolerance: Length = 500,  // how far a good wafer may be above or below its seat
+  thickness_tolerance: Length = 150,
+}
+  where slot_count >= 1,
+    // Otherwise one wafer could pass for none, or two for one.
+    thickness_tolerance * 3 < thickness,
+    // Otherwise a doubled slot would leave no gap for the blade, or for telling a slant.
+    2 * seat_tolerance + 3 * thickness + 4 * thickness_tolerance < pitch,
+    // The whole sweep has to fit the counter.
+    Int(first_seat) - pitch >= -(1 << 31),
+    Int(first_seat) + slot_count * pitch < 1 << 31
+
+pub type Slot = empty | single | doubled | slanted | unclear
+
+// The arm stays out of such a slot until a person has put it right.
+pub fn Slot.is_blocked(self) -> Bool {
+  claim result == (self is not :empty and self is not :single)
+
+  match self {
+    :empty | :single => false
+    :doubled | :slanted | :unclear => true
+  }
+}
+
+// What the beam's latch recorded. The edges are in turn where it was broken and where it came back.
+pub data Sweep { starts_broken: Bool = false, edges: List<Height> }
+
+pub type BadSweep = starts_broken | ends_broken | out_of_order | out_of_range
+
+BadSweep is Shown {
+  fn text(self) -> Text {
+    match self {
+      :starts_broken => "the beam was already broken below the first slot"
+      :ends_broken => "the beam was still broken above the last slot"
+      :out_of_order => "the latched heights don't rise"
+      :out_of_range => "a latched height is outside the sweep"
+    }
+  }
+}
+
+// A stretch of the sweep over which the beam was broken.
+pub data Shadow { bottom: Height, top: Height } where bottom <= top
+
+// Pairs up a sweep's edges. A sweep that makes no sense is refused whole, since one missing edge
+// turns every wafer above it into a gap, and a dead beam would make every slot look empty.
+pub fn Layout.shadows(self, sweep: Sweep) -> List<Shadow> fails BadSweep {
+  claim succeeds
+    == (not sweep.starts_broken
+      and sweep.edges.size % 2 == 0
+      and sweep.edges.is_sorted()
+      and sweep.edges.all(edge => @sweep_start() <= edge <= @sweep_end()))
+  claim if succeeds {
+    result.size * 2 == sweep.edges.size and every i, shadow in result {
+      shadow.bottom == sweep.edges[2 * i] and shadow.top == sweep.edges[2 * i + 1]
+    }
+  }
+
+  edges = sweep.edges
+  if sweep.starts_broken { fail :starts_broken }
+  if edges.size % 2 != 0 { fail :ends_broken }
+  if not edges.is_sorted() { fail :out_of_order }
+  if edges.any(edge => edge < @sweep_start() or edge > @sweep_end()) { fail :out_of_range }
+  List.filled_by(edges.size / 2, i => Shadow { bottom: edges[2 * i], top: edges[2 * i + 1] })
+}
+
+pub fn Layout.sweep_start(self) -> Height { Height(@floor(0)) }
+pub fn Layout.sweep_end(self) -> Height { Height(@ceiling(@slot_count - 1)) }
+
+pub fn Layout.seat(self, slot: Int) -> Int { Int(@first_seat) + slot * @pitch }
+
+// To work a slot, the arm needs the gaps below and above it. They reach from the top of a doubled
+// pair in the slot below to the underside of a wafer in the slot above.
+fn Layout.floor(self, slot: Int) -> Int {
+  @seat(slot - 1) + @seat_tolerance + 2 * (@thickness + @thickness_tolerance)
+}
+
+fn Layout.ceiling(self, slot: Int) -> Int { @seat(slot + 1) - @seat_tolerance }
+
+fn Layout.is_in_the_way(self, shadow: Shadow, slot: Int) -> Bool {
+  shadow.top > @floor(slot) and shadow.bottom < @ceiling(slot)
+}
+
+// What the beam showed of one slot. A wafer that lies across slots is counted in the lowest of
+// them.
+pub data Reading { slot: Slot, wafer_count: Size }
+
+pub fn Layout.read_slot(self, shadows: [Shadow], slot: Int) -> Reading {
+  require 0 <= slot < @slot_count
+
+  // A slot is only usable if its space is clear, or has nothing but one wafer that lies flat.
+  spec seen = shadows.filter(shadow => intrudes(self, shadow, slot))
+  claim (result.slot is :empty) == (seen.size == 0)
+  claim (result.slot is :single) == (seen.size == 1 and lies_flat(self, seen[0], slot))
+
+  claim if result.slot is :empty { result.wafer_count == 0 }
+  claim if result.slot is :single { result.wafer_count == 1 }
+
+  // Whatever the tolerances, the two things that would break wafers always block the slot.
+  claim if shadows.any(shadow => is_pair(self, shadow, slot)) { result.slot.is_blocked() }
+  claim if shadows.any(shadow => is_across(self, shadow, slot)) { result.slot.is_blocked() }
+
+  near = shadows.filter(shadow => @is_in_the_way(shadow, slot))
+  if near.is_empty() { return Reading { slot: :empty, wafer_count: 0 } }
+  if near.size == 1 and @is_flat(near[0], slot) { return Reading { slot: :single, wafer_count: 1 } }
+
+  wafer_count = near.sum(shadow => {
+    if slot > 0 and @is_in_the_way(shadow, slot - 1) { 0 } else { @wafers_in(shadow) }
+  })
+
+  if near.any(shadow => @is_slanted(shadow)) { return Reading { slot: :slanted, wafer_count } }
+  Reading { slot: if wafer_count >= 2 { :doubled } else { :unclear }, wafer_count }
+}
+
+fn Shadow.size(self) -> Int { Int(@top) - @bottom }
+
+fn Layout.is_flat(self, shadow: Shadow, slot: Int) -> Bool {
+  (Int(shadow.bottom) - @seat(slot)).abs() <= @seat_tolerance
+    and (shadow.size() - @thickness).abs() <= @thickness_tolerance
+}
+
+// A wafer with its sides in different slots casts a shadow that's between seats, or too thick, or
+// both. A stack is too thick as well, but it starts at a seat.
+fn Layout.is_slanted(self, shadow: Shadow) -> Bool {
+  if shadow.size() < @thickness - @thickness_tolerance { return false }
+
+  underside_at_middle = Int(shadow.bottom) + (shadow.size() - @thickness) / 2
+  is_thick = shadow.size() > @thickness + @thickness_tolerance
+  @distance_to_a_seat(underside_at_middle) * 4 >= @pitch
+    or (is_thick and @distance_to_a_seat(shadow.bottom) > @seat_tolerance)
+    or shadow.size() >= @pitch
+}
+
+fn Layout.distance_to_a_seat(self, height: Int) -> Int {
+  above = (height - @first_seat).floor_mod(@pitch)
+  min(above, @pitch - above)
+}
+
+// A speck that's under half as thick as a wafer counts as none.
+fn Layout.wafers_in(self, shadow: Shadow) -> Int {
+  if @is_slanted(shadow) { 1 } else { (shadow.size() + @thickness / 2) / @thickness }
+}
+
+// The claims' own terms. They share nothing with the code above, so one slip can't change both.
+
+spec fn seat_of(layout: Layout, slot: Int) -> Int { layout.first_seat + slot * layout.pitch }
+
+spec fn intrudes(layout: Layout, shadow: Shadow, slot: Int) -> Bool {
+  thickest_pair = 2 * (layout.thickness + layout.thickness_tolerance)
+  shadow.top > seat_of(layout, slot) - layout.pitch + layout.seat_tolerance + thickest_pair
+    and shadow.bottom < seat_of(layout, slot) + layout.pitch - layout.seat_tolerance
+}
+
+spec fn lies_flat(layout: Layout, shadow: Shadow, slot: Int) -> Bool {
+  -layout.seat_tolerance <= shadow.bottom - seat_of(layout, slot) <= layout.seat_tolerance
+    and layout.thickness - layout.thickness_tolerance
+      <= shadow.top - shadow.bottom
+      <= layout.thickness + layout.thickness_tolerance
+}
+
+// The shadow rests on this slot's seat, and is at least as thick as two of the thinnest wafers.
+spec fn is_pair(layout: Layout, shadow: Shadow, slot: Int) -> Bool {
+  -layout.seat_tolerance <= shadow.bottom - seat_of(layout, slot) <= layout.seat_tolerance
+    and shadow.top - shadow.bottom >= 2 * (layout.thickness - layout.thickness_tolerance)
+}
+
+// The shadow covers the middle of a wafer that has one side in this slot and one in the next, above
+// or below. Heights are doubled here, so that no half is lost.
+spec fn is_across(layout: Layout, shadow: Shadow, slot: Int) -> Bool {
+  middle = 2 * seat_of(layout, slot) + layout.thickness
+  2 * shadow.bottom <= middle + layout.pitch <= 2 * shadow.top
+    or 2 * shadow.bottom <= middle - layout.pitch <= 2 * shadow.top
+}

@@ -1,0 +1,90 @@
+// Four slots, whose seats are at 10, 20, 30 and 40 mm.
+const layout = Layout { slot_count: 4, first_seat: 10_000 }
+
+fn readings(edges: [Height]) -> List<Reading> {
+  shadows = layout.shadows(Sweep { edges })
+  List.filled_by(4, slot => layout.read_slot(shadows, slot))
+}
+
+fn slots(edges: [Height]) -> List<Slot> { readings(edges).map(reading => reading.slot) }
+fn counts(edges: [Height]) -> List<Size> { readings(edges).map(reading => reading.wafer_count) }
+
+test "flat wafers are single, and the other slots are empty" {
+  expect slots([]) == [:empty, :empty, :empty, :empty]
+  expect slots([10_000, 10_775, 40_000, 40_775]) == [:single, :empty, :empty, :single]
+  expect counts([10_000, 10_775, 40_000, 40_775]) == [1, 0, 0, 1]
+}
+
+test "the tolerances include their ends, and nothing beyond" {
+  expect slots([19_500, 20_125])[1] == :single
+  expect slots([20_500, 21_425])[1] == :single
+  expect slots([19_499, 20_274]) == [:unclear, :unclear, :empty, :empty]
+  expect slots([20_501, 21_276]) == [:empty, :unclear, :empty, :empty]
+  expect slots([20_000, 20_624])[1] == :unclear
+  expect slots([20_000, 20_926])[1] == :unclear
+}
+
+test "two wafers in a slot are doubled, even if light gets between them" {
+  edges = each<List<Height>>([20_000, 21_550], [20_000, 20_775, 20_800, 21_575])
+  expect slots(edges) == [:empty, :doubled, :empty, :empty]
+  expect counts(edges) == [0, 2, 0, 0]
+}
+
+test "a stack that's taller than a pair is in the way of the slot above" {
+  edges: List<Height> = [20_100, 22_425, 30_000, 30_775]
+  expect slots(edges) == [:empty, :doubled, :unclear, :empty]
+  expect counts(edges) == [0, 3, 1, 0]
+}
+
+test "a slanted wafer blocks both of its slots, however much of it the beam crosses" {
+  rise = each<Height>(0, 1_000, 2_000, 9_400, 10_000)
+  edges: List<Height> = [10_000, 10_775, 25_000 - rise / 2, 25_775 + rise / 2, 40_000, 40_775]
+  expect slots(edges) == [:single, :slanted, :slanted, :single]
+  expect counts(edges) == [1, 1, 0, 1]
+}
+
+test "a wafer that slants over three slots isn't taken for a pair in the middle one" {
+  expect slots([18_000, 22_775]) == [:slanted, :slanted, :slanted, :empty]
+  expect counts([18_000, 22_775]) == [1, 0, 0, 0]
+}
+
+test "a flat wafer that shares its slot with a slanted one is blocked, and still counted" {
+  edges: List<Height> = [20_000, 20_775, 24_000, 26_775, 34_000, 36_775]
+  expect slots(edges) == [:empty, :slanted, :slanted, :slanted]
+  expect counts(edges) == [0, 2, 1, 0]
+}
+
+test "a speck blocks the slots that it's in the way of, but isn't a wafer" {
+  expect slots([25_000, 25_040]) == [:empty, :unclear, :unclear, :empty]
+  expect counts([25_000, 25_040]) == [0, 0, 0, 0]
+  expect slots([20_000, 20_000])[1] == :unclear
+}
+
+test "a sweep that makes no sense is refused" {
+  expect layout.shadows(Sweep { starts_broken: true, edges: [] }) fails :starts_broken
+  expect slots([10_000]) fails :ends_broken
+  expect slots([10_775, 10_000]) fails :out_of_order
+  expect slots([2_349, 10_000]) fails :out_of_range
+  expect slots([40_000, 49_501]) fails :out_of_range
+}
+
+test "any layout reads back the wafers that were seated in it" (other: Layout, filled: [Bool; 5]) {
+  count = min(other.slot_count, 5)
+  var edges = List<Height>()
+  for slot in 0..count {
+    seat = Int(other.first_seat) + slot * other.pitch
+    if filled[slot] { edges.extend([Height(seat), Height(seat + other.thickness)]) }
+  }
+
+  shadows = other.shadows(Sweep { edges })
+  for slot in 0..count {
+    expect other.read_slot(shadows, slot).slot == if filled[slot] { Slot.single } else { :empty }
+  }
+}
+
+test "no shadow that's as thick as a wafer goes uncounted" (heights: List<u16>) {
+  var edges = heights.map(height => Height(2_350 + Int(height) % 47_151)).sorted()
+  edges.truncate(edges.size / 2 * 2)
+  thick = layout.shadows(Sweep { edges }).count(shadow => shadow.top - shadow.bottom >= 625)
+  expect counts(edges).sum() >= thick
+}
