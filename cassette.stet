@@ -8,6 +8,9 @@ pub type Height = i32
 pub type Length = Int where 0 <= it < 1 << 31
 
 // The defaults are for a cassette of 25 wafers of 300 mm.
+//
+// The `where` keeps one wafer from passing for none or for two, leaves a gap above a doubled pair
+// for the blade and for telling a slant, and makes the whole sweep fit the counter.
 pub data Layout {
   slot_count: Length = 25,
   first_seat: Height = 44_000,   // the height of the underside of a wafer in slot 0
@@ -16,14 +19,11 @@ pub data Layout {
   seat_tolerance: Length = 500,  // how far a good wafer may be above or below its seat
   thickness_tolerance: Length = 150,
 }
-  where slot_count >= 1,
-    // Otherwise one wafer could pass for none, or two for one.
-    thickness_tolerance * 3 < thickness,
-    // Otherwise a doubled slot would leave no gap for the blade, or for telling a slant.
-    2 * seat_tolerance + 3 * thickness + 4 * thickness_tolerance < pitch,
-    // The whole sweep has to fit the counter.
-    Int(first_seat) - pitch >= -(1 << 31),
-    Int(first_seat) + slot_count * pitch < 1 << 31
+  where slot_count >= 1
+    and 3 * thickness_tolerance < thickness
+    and 2 * seat_tolerance + 3 * thickness + 4 * thickness_tolerance < pitch
+    and Int(first_seat) - pitch >= -(1 << 31)
+    and Int(first_seat) + slot_count * pitch < 1 << 31
 
 pub type Slot = empty | single | doubled | slanted | unclear
 

@@ -1,0 +1,296 @@
+// Finds a wafer's offset and notch from the profile of one turn. Lengths are in micrometers.
+//
+// An off-center wafer's edge traces a sinusoid. The notch is found first, as the one sector that
+// dips below its neighbors, and the sinusoid is fitted by least squares to the sectors away from
+// it. The notch's direction is then the centroid of what's missing from under that curve.
+
+pub module
+
+import arrays
+import math { tau }
+import ./profile { Profile, sector_count }
+
+// In thousandths of a degree, counterclockwise from the x axis.
+pub type Angle = Int where 0 <= it < 360_000
+
+pub data Offset { x: i32 = 0, y: i32 = 0 }
+
+// What a good wafer looks like. The defaults are for one of 300 mm with a standard notch.
+//
+// The `where` keeps a stray sample from passing for the notch. It also keeps the notch and the
+// offset small beside the wafer, since otherwise the edge is no longer a sinusoid.
+pub data Shape {
+  radius: u32 = 150_000,
+  radius_tolerance: u16 = 500,
+  notch_width: u16 = 3_500,  // the widest that a notch may be
+  notch_depth: u16 = 1_000,  // the usual depth; from half to twice this is accepted
+  roundness: u16 = 100,      // how far any other sample may stray from the circle, noise included
+  max_offset: u16 = 5_000,   // the most that the arm can correct
+}
+  where 2 * Int(roundness) < notch_depth
+    and 0 < 4 * Int(notch_width) <= radius
+    and 5 * Int(max_offset) <= radius
+
+pub data Fit {
+  offset: Offset,  // of the wafer's center from the chuck's axis
+  notch: Angle,    // seen from the wafer's center
+  radius: Int,
+}
+
+// Why a wafer couldn't be centered.
+pub type Flaw = too_far_off | wrong_size | no_notch | bad_edge
+
+Flaw is Shown {
+  fn text(self) -> Text {
+    match self {
+      :too_far_off => "the wafer is too far off center"
+      :wrong_size => "the wafer is the wrong size"
+      :no_notch => "the wafer has no notch"
+      :bad_edge => "the wafer's edge is chipped, dirty or out of round"
+    }
+  }
+}
+
+pub fn fit(profile: Profile, shape: Shape) -> Fit fails Flaw {
+  require profile.is_complete()
+
+  claim never allocates
+
+  points: Points = arrays.filled_by(sector => point_of(profile, sector))
+  window = find_notch(points, shape)
+  circle = fit_circle(points, window, F64(shape.radius))
+  if circle.x.hypot(circle.y) > F64(shape.max_offset) { fail :too_far_off }
+  if circle.growth.abs() > F64(shape.radius_tolerance) { fail :wrong_size }
+
+  edge = Edge { profile, points, circle, shape }
+  for sector in window.last() + 1..window.first() + sector_count { edge.check(sector) }
+  notch = edge.measure_notch(window)
+  Fit {
+    offset: Offset { x: i32(rounded(circle.x)), y: i32(rounded(circle.y)) },
+    notch: circle.direction_from_center(notch, F64(shape.notch_depth)),
+    radius: shape.radius + rounded(circle.growth),
+  }
+}
+
+// Returns where the offset ends up when the chuck turns counterclockwise.
+pub fn Offset.turned(self, angle: Angle) -> Offset {
+  to = Direction.of(F64(angle) * (degree / 1_000.0))
+  (x, y) = (F64(@x), F64(@y))
+  Offset { x: i32(rounded(x * to.cos - y * to.sin)), y: i32(rounded(x * to.sin + y * to.cos)) }
+}
+
+fn rounded(x: F64) -> Int {
+  x.round().to_int() else panic("a fit of 16-bit samples is finite")
+}
+
+const degree = tau / 360.0
+
+data Direction { cos: F64, sin: F64 }
+
+fn Direction.of(radians: F64) -> Direction { Direction { cos: radians.cos(), sin: radians.sin() } }
+
+const sector_middles: [Direction; sector_count] =
+  arrays.filled_by(sector => Direction.of((F64(sector) + 0.5) * degree))
+
+// A sector's mean sample, and the mean of its samples' directions.
+data Point { mean: F64, direction: Direction }
+type Points = [Point; sector_count]
+
+inline fn point_of(profile: Profile, sector: Int) -> Point {
+  (start, end) = (profile.start_of(sector), profile.start_of(sector + 1))
+
+  // The samples' middle is within a quarter of a degree of the sector's, so a short series turns
+  // the one into the other, with no call of sin or cos.
+  slip =
+    F64(start + end - 1) * (0.5 * tau / F64(profile.sample_count)) - (F64(sector) + 0.5) * degree
+  slip_cos = 1.0 - 0.5 * slip * slip
+  middle = sector_middles[sector]
+  Point {
+    mean: F64(profile.sectors[sector].sum) / F64(end - start),
+    direction: Direction {
+      cos: middle.cos * slip_cos - middle.sin * slip,
+      sin: middle.sin * slip_cos + middle.cos * slip,
+    },
+  }
+}
+
+// The sectors that may hold notch samples: `middle`, and `reach` more on each side of it.
+data Window { middle: Int, reach: Int } where 0 <= middle < sector_count, 0 <= reach <= 45
+
+// These run past 0 or 359 if the window takes in the start of the turn.
+fn Window.first(self) -> Int { @middle - @reach }
+fn Window.last(self) -> Int { @middle + @reach }
+
+// Brings a sector's number back into range, from up to a turn beyond it on either side.
+inline fn wrapped(sector: Int) -> Int {
+  if sector < 0 {
+    sector + sector_count
+  } else if sector >= sector_count {
+    sector - sector_count
+  } else {
+    sector
+  }
+}
+
+// The widest angle that a notch can cover, which is when it's at its nearest to the axis.
+fn Shape.notch_degrees(self) -> F64 { F64(@notch_width) / F64(@radius - @max_offset) / degree }
+
+// The deepest sector holds some of the notch, so all of it is within a notch's width of that one.
+// No threshold decides which samples are the notch's, so its shallow ends can't slip into the fit.
+fn find_notch(points: Points, shape: Shape) -> Window {
+  reach = rounded(shape.notch_degrees().ceil())
+
+  // With this weight, the dip is the same all the way around a sinusoid of any size.
+  gap = reach + 1
+  weight = 2.0 * (F64(gap) * degree).cos()
+  var middle = 0, deepest = F64.min_value()
+  for sector, point in points {
+    dip = points[wrapped(sector - gap)].mean
+      + points[wrapped(sector + gap)].mean
+      - weight * point.mean
+    if dip > deepest { (middle, deepest) = (sector, dip) }
+  }
+
+  Window { middle, reach }
+}
+
+// A wafer whose center is at (x, y), and whose radius is `growth` more than the nominal one.
+data Circle { x: F64, y: F64, growth: F64, nominal: F64 }
+
+inline fn Circle.along(self, to: Direction) -> F64 { @x * to.cos + @y * to.sin }
+inline fn Circle.across(self, to: Direction) -> F64 { @y * to.cos - @x * to.sin }
+
+// How far the edge falls short of the sinusoid, where the ray misses the wafer's center. These are
+// the first two terms of r - sqrt(r² - across²).
+inline fn Circle.sag(self, to: Direction) -> F64 {
+  share = @across(to) * (1.0 / @nominal)
+  squared = share * share
+  @nominal * squared * (0.5 + 0.125 * squared)
+}
+
+// The sample that a perfect wafer would give, and how fast that changes for each radian.
+inline fn Circle.sample(self, to: Direction) -> F64 { @growth + @along(to) - @sag(to) }
+
+inline fn Circle.slope(self, to: Direction) -> F64 {
+  @across(to) * (1.0 + @along(to) * (1.0 / @nominal))
+}
+
+// The first round fits a plain sinusoid. The second takes out the sag that this one predicts, which
+// would otherwise move the center by some micrometers, because of the gap at the notch.
+fn fit_circle(points: Points, window: Window, nominal: F64) -> Circle {
+  sinusoid = fit_sinusoid(points, window, Circle { x: 0.0, y: 0.0, growth: 0.0, nominal })
+  fit_sinusoid(points, window, sinusoid)
+}
+
+// Solves mean + sag = growth + x cos + y sin by least squares, over the sectors outside the window.
+fn fit_sinusoid(points: Points, window: Window, guess: Circle) -> Circle {
+  var c = 0.0, s = 0.0, r = 0.0, cc = 0.0, cs = 0.0, ss = 0.0, rc = 0.0, rs = 0.0
+  for step in window.reach + 1..sector_count - window.reach {
+    point = points[wrapped(window.middle + step)]
+    Direction { cos, sin } = point.direction
+    value = point.mean + guess.sag(point.direction)
+    (c, s, r) = (c + cos, s + sin, r + value)
+    (cc, cs, ss) = (cc + cos * cos, cs + cos * sin, ss + sin * sin)
+    (rc, rs) = (rc + value * cos, rs + value * sin)
+  }
+
+  // Taking out the means leaves two equations, in x and y.
+  count = F64(sector_count - 2 * window.reach - 1)
+  (cc, cs, ss) = (cc - c * c / count, cs - c * s / count, ss - s * s / count)
+  (rc, rs) = (rc - r * c / count, rs - r * s / count)
+  determinant = cc * ss - cs * cs
+  x = (rc * ss - rs * cs) / determinant
+  y = (rs * cc - rc * cs) / determinant
+  Circle { ..guess, x, y, growth: (r - x * c - y * s) / count }
+}
+
+// A measured edge, beside the circle that was fitted to it.
+data Edge { profile: read Profile, points: read Points, circle: Circle, shape: Shape }
+
+// Refuses a sector that has a sample off the circle, since a chip or a speck would spoil the fit,
+// and could be taken for the notch.
+inline fn Edge.check(self, at: Int, allowed_depth: F64 = 0.0) fails Flaw {
+  (sector, to) = (@profile.sectors[wrapped(at)], @points[wrapped(at)].direction)
+  rim = @circle.sample(to)
+  slack = F64(@shape.roundness) + @circle.slope(to).abs() * (degree / 2.0)
+  if F64(sector.highest) > rim + slack or F64(sector.lowest) < rim - slack - allowed_depth {
+    fail :bad_edge
+  }
+}
+
+// Returns the direction of the notch from the chuck's axis, in degrees. It's measured twice, the
+// second time without the sectors that the first showed to hold nothing but noise.
+fn Edge.measure_notch(self, window: Window) -> F64 fails Flaw {
+  rough = @centroid(window, window.first(), window.last())
+  half_width = @shape.notch_degrees() / 2.0
+  first = max(window.first(), rounded((rough - half_width).floor()))
+  last = min(window.last(), rounded((rough + half_width).floor()))
+  for at in window.first()..=window.last() {
+    @check(at, if first <= at <= last { 2.0 * F64(@shape.notch_depth) } else { 0.0 })
+  }
+
+  @centroid(window, first, last)
+}
+
+// Returns the centroid, in degrees, of what's missing from the sectors from `first` to `last`.
+fn Edge.centroid(self, window: Window, first: Int, last: Int) -> F64 fails Flaw {
+  // No wafer is quite round, so depths are taken from a line between the window's two neighbors.
+  (before, after) = (window.first() - 1, window.last() + 1)
+  tilt = (@excess(after) - @excess(before)) / F64(after - before)
+
+  // Positions are counted in samples, from the start of the first sector.
+  spacing = tau / F64(@profile.sample_count)
+  var missing = 0.0, moment = 0.0, position = 0.0, depth = 0.0
+  for unwrapped in first..=last {
+    at = wrapped(unwrapped)
+    (sector, to) = (@profile.sectors[at], @points[at].direction)
+    size = F64(@profile.start_of(at + 1) - @profile.start_of(at))
+    rim = @circle.sample(to) + @excess(before) + tilt * F64(unwrapped - before)
+    rim_slope = @circle.slope(to) * spacing + tilt / size
+    rim_moment = rim * size * (size - 1.0) / 2.0 + rim_slope * size * (size * size - 1.0) / 12.0
+
+    missing_here = rim * size - F64(sector.sum)
+    missing += missing_here
+    moment += rim_moment - F64(sector.moment) + position * missing_here
+    position += size
+    depth = max(depth, rim - F64(sector.lowest))
+  }
+
+  // The depth rules out a broad, shallow dent, and the area rules out a glitch. A right-angled V
+  // has an area of its depth squared.
+  least_depth = F64(@shape.notch_depth) / 2.0
+  area = missing * spacing * @circle.nominal
+  if depth < least_depth or area < least_depth * least_depth { fail :no_notch }
+
+  sample = F64(@profile.start_of(wrapped(first))) + moment / missing
+  sample * spacing / degree + F64(first - wrapped(first))
+}
+
+// How far a sector's mean is beyond the circle.
+fn Edge.excess(self, at: Int) -> F64 {
+  point = @points[wrapped(at)]
+  point.mean - @circle.sample(point.direction)
+}
+
+// The axis and the wafer's center see the notch in directions that differ by up to some degrees.
+fn Circle.direction_from_center(self, from_axis: F64, notch_depth: F64) -> Angle {
+  to = Direction.of(from_axis * degree)
+  distance = @nominal + @sample(to) - notch_depth / 3.0  // This is to the V's centroid.
+  radians = (distance * to.sin - @y).atan2(distance * to.cos - @x)
+  rounded(radians / degree * 1_000.0).floor_mod(360_000)
+}
+
+// Whatever the sectors in the window hold, the fit is the same to the last bit.
+pub proof fn notch_is_left_out(a: Points, b: Points, window: Window, nominal: F64) {
+  require every sector in 0..sector_count {
+    is_in(window, sector) or identical(a[sector], b[sector])
+  }
+
+  claim identical(fit_circle(a, window, nominal), fit_circle(b, window, nominal))
+}
+
+spec fn is_in(window: Window, sector: Int) -> Bool {
+  window.middle - window.reach <= sector <= window.middle + window.reach
+    or sector - 360 >= window.middle - window.reach
+    or sector + 360 <= window.middle + window.reach
+}

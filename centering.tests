@@ -1,0 +1,145 @@
+import random
+import ./disk { Disk }
+import ./profile { Sample }
+
+fn samples_of(disk: Disk, count: Size = 7_200, nominal: F64 = 150_000.0) -> List<Sample> {
+  List.filled_by(count, k => {
+    Sample(rounded(disk.edge_distance(F64(k) * 360.0 / F64(count)) - nominal))
+  })
+}
+
+fn fit_of(samples: [Sample], shape: Shape = Shape {}) -> Fit {
+  var profile = Profile.new(samples.size)
+  profile.add(samples)
+  fit(profile, shape)
+}
+
+fn offset_error(found: Fit, disk: Disk) -> F64 {
+  (F64(found.offset.x) - disk.x).hypot(F64(found.offset.y) - disk.y)
+}
+
+fn notch_error(found: Fit, disk: Disk) -> F64 {
+  ((F64(found.notch) / 1_000.0 - disk.notch + 180.0).floor_mod(360.0) - 180.0).abs()
+}
+
+fn random_disk(edit rng: random.Rng, radius: F64 = 150_000.0) -> Disk {
+  Disk { x: 4_990.0 * rng.float().sqrt(), notch: 360.0 * rng.float(), radius }.turned(
+    360.0 * rng.float()
+  )
+}
+
+test "a wafer is found to a micrometer, and its notch to 0.005 degrees" (seed: u32, extra: u8) {
+  var rng = random.new(seed)
+  radius = rng.choice([50_000.0, 100_000.0, 150_000.0, 225_000.0]) else never
+  disk = random_disk(edit rng, radius + F64(rng.between(-200, 200)))
+  samples = samples_of(disk, 7_200 + Int(extra), radius)
+  found = fit_of(samples, Shape { radius: u32(rounded(radius)) })
+  expect offset_error(found, disk) < 1.0
+  expect notch_error(found, disk) < 0.005
+  expect (F64(found.radius) - disk.radius).abs() <= 1.0
+}
+
+test "noise of 5 micrometers costs little" (seed: u32) {
+  var rng = random.new(seed)
+  disk = random_disk(edit rng)
+  found = fit_of(samples_of(disk).map(sample => Sample(sample + rounded(5.0 * rng.normal()))))
+  expect offset_error(found, disk) < 1.5
+  expect notch_error(found, disk) < 0.03
+}
+
+test "a notch is found where the turn starts and ends, and between two sectors" {
+  disk = Disk { x: each(0.0, -3_000.0), notch: each(0.0, 0.001, 0.3, 359.7, 359.999, 90.0, 90.5) }
+  found = fit_of(samples_of(disk, each(1_440, 2_048)))
+  expect offset_error(found, disk) < 1.0
+  expect notch_error(found, disk) < 0.02
+}
+
+test "a deeper notch doesn't move the center" (seed: u32) {
+  var rng = random.new(seed)
+  disk = random_disk(edit rng)
+  shallow = fit_of(samples_of(Disk { ..disk, notch_depth: 700.0 }))
+  deep = fit_of(samples_of(Disk { ..disk, notch_depth: 1_700.0 }))
+
+  // Left in, the deep notch would move the center by 6 micrometers.
+  expect offset_error(shallow, disk) < 1.0 and offset_error(deep, disk) < 1.0
+  expect deep.radius == 150_000
+}
+
+// The plain version keeps every sample. It fits them all, drops those well under that fit, and fits
+// the rest again, each time by refining one coefficient after another.
+fn plain_offset(samples: [Sample]) -> (F64, F64) {
+  rays = List.filled_by(samples.size, k => {
+    angle = tau * F64(k) / F64(samples.size)
+    (angle.cos(), angle.sin(), F64(samples[k]))
+  })
+
+  var growth = 0.0, x = 0.0, y = 0.0
+  for round in 0..6 {
+    var sum = 0.0, by_cos = 0.0, by_sin = 0.0
+    for (cos, sin, sample) in rays {
+      edge = x * cos + y * sin + ((150_000.0 + growth).powi(2) - (y * cos - x * sin).powi(2)).sqrt()
+      error = 150_000.0 + sample - edge
+      if round >= 2 and error < -50.0 { continue }
+      (sum, by_cos, by_sin) = (sum + error, by_cos + error * cos, by_sin + error * sin)
+    }
+
+    count = F64(rays.size)
+    (growth, x, y) = (growth + sum / count, x + 2.0 * by_cos / count, y + 2.0 * by_sin / count)
+  }
+
+  (x, y)
+}
+
+test "the offset agrees with a plain fit of every sample" (seed: u32) {
+  var rng = random.new(seed)
+  clean = samples_of(random_disk(edit rng), 2_048)
+  samples = clean.map(sample => Sample(sample + rounded(8.0 * rng.normal())))
+  (x, y) = plain_offset(samples)
+  expect offset_error(fit_of(samples), Disk { x, y }) < 1.0
+}
+
+test "an oval wafer's notch is still found" {
+  disk = Disk { x: 2_000.0, y: 500.0, notch: each(0.1, 22.9, 45.0, 90.9) }
+  var samples = samples_of(disk)
+  for k, edit sample in samples {
+    sample += Sample(rounded(40.0 * (F64(k) / 10.0 * degree).cos()))
+  }
+
+  expect notch_error(fit_of(samples), disk) < 0.005
+}
+
+test "a wafer that's too far off, the wrong size or has no notch is refused" {
+  expect fit_of(samples_of(Disk { x: 3_000.0, y: 3_990.0 })).offset == Offset { x: 3_000, y: 3_990 }
+  expect fit_of(samples_of(Disk { x: 3_000.0, y: 4_010.0 })) fails :too_far_off
+  expect fit_of(samples_of(Disk { radius: each(149_400.0, 150_600.0) })) fails :wrong_size
+  expect fit_of(samples_of(Disk { x: 4_000.0, notch_depth: each(0.0, 400.0) })) fails :no_notch
+  expect fit_of(samples_of(Disk { notch_depth: 2_300.0 })) fails :bad_edge
+}
+
+test "a glitch isn't taken for the notch" {
+  var samples = samples_of(Disk { notch_depth: 0.0 })
+  samples[1_234] = -1_000
+  expect fit_of(samples) fails :no_notch
+}
+
+test "a chip or a speck is refused, even close to the notch" {
+  // The notch is at sample 1,810, and its window runs from 1,760 to 1,859.
+  var samples = samples_of(Disk { notch: 90.5 })
+  samples[each(0, 1_765, 1_855, 1_860, 7_199)] = each(-300, 300)
+  expect fit_of(samples) fails :bad_edge
+}
+
+test "a wafer with two notches is refused" {
+  (one, other) = (samples_of(Disk { notch: 10.0 }), samples_of(Disk { notch: each(13.0, 190.0) }))
+  expect fit_of(List.filled_by(7_200, k => min(one[k], other[k]))) fails :bad_edge
+}
+
+test "nonsense from the sensor is refused, whatever the shape" (shape: Shape, levels: [Sample; 3]) {
+  // Three level stretches never have a dip that's as narrow as a notch.
+  expect fit_of(List.filled_by(1_440, k => levels[k / 480]), shape) fails _
+}
+
+test "an offset turns with the chuck" {
+  expect Offset { x: 1_000, y: 200 }.turned(90_000) == Offset { x: -200, y: 1_000 }
+  expect Offset { x: 1_000 }.turned(330_000) == Offset { x: 866, y: -500 }
+}

@@ -1,0 +1,41 @@
+// The exact shape of a simulated wafer. It shares no arithmetic with the fit that it tests.
+
+pub module
+
+// Lengths are in micrometers, and angles in degrees counterclockwise from the x axis. The wafer's
+// center is at (x, y) from the center of whatever holds it.
+pub data Disk {
+  x: F64 = 0.0,
+  y: F64 = 0.0,
+  notch: F64 = 0.0,            // the notch's direction, seen from the wafer's center
+  notch_depth: F64 = 1_000.0,  // of a right-angled V, or 0 for no notch
+  radius: F64 = 150_000.0,
+  thickness: F64 = 775.0,
+}
+
+// Returns the disk after its holder has turned counterclockwise.
+pub fn Disk.turned(self, degrees: F64) -> Disk {
+  (sin, cos) = (degrees.to_radians().sin(), degrees.to_radians().cos())
+  Disk {
+    ..self,
+    x: @x * cos - @y * sin,
+    y: @x * sin + @y * cos,
+    notch: (@notch + degrees).floor_mod(360.0),
+  }
+}
+
+// How far a ray from the holder's center runs before it leaves the wafer.
+pub fn Disk.edge_distance(self, degrees: F64) -> F64 {
+  // This turns the ray onto the x axis.
+  seen = @turned(-degrees)
+  rim = seen.x + (@radius * @radius - seen.y * seen.y).sqrt()
+
+  // The ray is in the notch once it has crossed the lines of both walls.
+  notch = seen.notch.to_radians()
+  if @notch_depth <= 0.0 or notch.cos() < 0.9 { return rim }
+  tip_x = seen.x + (@radius - @notch_depth) * notch.cos()
+  tip_y = seen.y + (@radius - @notch_depth) * notch.sin()
+  left_wall = tip_x + tip_y * (seen.notch + 45.0).to_radians().tan()
+  right_wall = tip_x + tip_y * (seen.notch - 45.0).to_radians().tan()
+  min(rim, max(left_wall, right_wall))
+}
