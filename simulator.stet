@@ -1,0 +1,271 @@
+// A simulated robot, which provides the Robot port. It knows where each wafer really is, and panics
+// at any command that would damage one.
+
+pub module
+
+import random
+import ./cassette { Height, Layout, Sweep }
+import ./centering { Offset }
+import ./disk { Disk }
+import ./profile { Sample }
+import ./robot { Command, Holder, Level, Robot, Station }
+
+// A wafer that's `across` a slot has its other side in the slot above.
+pub type Place = slot(Size) | across(Size) | blade | chuck | floor
+
+// A warped wafer never seals.
+pub data Wafer { place: Place, disk: Disk = Disk {}, is_warped: Bool = false }
+
+pub type Trouble =
+  | stall         // the call answers `fault`, having done nothing
+  | lost_reply    // the call answers `fault`, having done its work
+  | leak          // whatever is gripped loses its seal
+  | slip          // the same, and the wafer falls when it's next moved
+  | cling         // the wafer stays on the blade when that's next lowered
+  | lost_sample   // the edge sensor drops its next sample
+  | extra_sample  // the edge sensor repeats its next sample
+
+type Vacuum = off | sealed | leaking | slipping
+data Reach { station: Station, shift: Offset }
+
+// The samples of the current spin that have been read.
+data Spin { count: Size = 0, read: Size = 0 }
+
+pub type Simulator {
+  // Change these to load the cassette, or to move a wafer by hand.
+  pub wafers: List<Wafer> = [],
+
+  pub layout: Layout = Layout {},
+  pub nominal_radius: F64 = 150_000.0,  // where the edge sensor reads 0
+  pub edge_noise: F64 = 0.0,            // standard deviations, in micrometers
+  pub beam_noise: F64 = 0.0,
+
+  // The calls of the port so far, and what goes wrong at a call, by its number from 0.
+  pub readonly call_count: Size = 0,
+  pub troubles: Map<Int, Trouble> = Map(),
+
+  rng: random.Rng,
+  reach: Reach? = none,
+  level: Level = :under,
+  vacuums: [Vacuum; 2] = [:off; 2],
+  spin: Spin = Spin {},
+  pending: Trouble? = none,  // one that's waiting for the call that it affects
+}
+
+// The seed sets the sensors' noise.
+pub fn Simulator.new(take wafers: List<Wafer>, seed: Int = 0) -> Simulator {
+  Simulator { wafers, rng: random.new(seed) }
+}
+
+pub Simulator is Robot {
+  fn run(edit self, command: Command) -> Robot.run {
+    trouble = @next_trouble()
+    if trouble == :stall { return :fault }
+    @obey(command)
+    if trouble == :lost_reply { :fault } else { :done }
+  }
+
+  fn sweep(edit self, from: Height, to: Height) -> Robot.sweep {
+    if @next_trouble() is some(:stall | :lost_reply) { return :fault }
+    if @reach is not none { panic("the beam swept with the blade extended") }
+    if @find(:blade) is not none { panic("the beam swept with a wafer on the blade") }
+    :swept(@latch(from, to))
+  }
+
+  fn grip(edit self, holder: Holder) -> Robot.grip {
+    trouble = @next_trouble()
+    if trouble == :stall { return :fault }
+    seals = @find(place_on(holder)) is some(at) and not @wafers[at].is_warped
+    @vacuums[Int(holder)] = if seals { :sealed } else { :off }
+    if trouble == :lost_reply { :fault } else if seals { :held } else { :open }
+  }
+
+  fn check_vacuum(edit self, holder: Holder) -> Robot.check_vacuum {
+    if @next_trouble() is some(:stall | :lost_reply) { return :fault }
+    is_held = @vacuums[Int(holder)] is :sealed and @find(place_on(holder)) is not none
+    if is_held { :held } else { :lost }
+  }
+
+  fn read_edge(edit self) -> Robot.read_edge {
+    if @next_trouble() is some(:stall | :lost_reply) { return :fault }
+    @shake(:chuck)
+    size = min(fifo_size, @spin.count - @spin.read)
+    var samples = List<Sample>()
+    for k in @spin.read..@spin.read + size { samples.push(@sample(k)) }
+    @spin.read += size
+
+    if size > 0 and @pending is some(:lost_sample | :extra_sample) {
+      if @pending.take() == :lost_sample {
+        samples.remove(0)
+      } else {
+        samples.insert(0, samples[0])
+      }
+    }
+
+    :samples(samples)
+  }
+}
+
+const fifo_size = 1_024
+
+fn Simulator.next_trouble(edit self) -> Trouble? {
+  @call_count += 1
+  trouble = try @troubles.get(@call_count - 1)
+  match trouble {
+    :stall | :lost_reply => {}
+    :cling | :lost_sample | :extra_sample => @pending = trouble
+    :leak | :slip => for edit vacuum in @vacuums {
+      if vacuum is :sealed {
+        vacuum = if trouble is :leak { :leaking } else { :slipping }
+      }
+    }
+  }
+
+  trouble
+}
+
+fn Simulator.obey(edit self, command: Command) {
+  match command {
+    :reach(station, level, shift) => {
+      @check_reach(station, level)
+      @shake(:blade)
+      (@reach, @level) = (Reach { station, shift }, level)
+    }
+    :lift => {
+      Reach { station, shift } = @reach else panic("the blade was lifted outside a station")
+      if station is :aligner and @vacuums[Int(Holder.chuck)] is not :off {
+        panic("a wafer was lifted while the chuck held it")
+      }
+
+      @level = :over
+      @hand_over(place_in(station), :blade, -shift.x, -shift.y)
+    }
+    :lower => {
+      Reach { station, shift } = @reach else panic("the blade was lowered outside a station")
+      if @vacuums[Int(Holder.blade)] is not :off { panic("a wafer was set down while it was held") }
+      @level = :under
+      if @pending == :cling {
+        @pending = none
+      } else {
+        @hand_over(:blade, place_in(station), shift.x, shift.y)
+      }
+    }
+    :retract => if @reach.take() is not none { @shake(:blade) }
+    :release(holder) => @vacuums[Int(holder)] = :off
+    :spin(count) => {
+      @start_chuck()
+      @spin = Spin { count }
+    }
+    :turn(angle) => {
+      @start_chuck()
+      if @find(:chuck) is some(at) {
+        @wafers[at].disk = @wafers[at].disk.turned(F64(angle) / 1_000.0)
+      }
+    }
+  }
+}
+
+fn Simulator.check_reach(self, station: Station, level: Level) {
+  if @reach is not none { panic("the arm moved with the blade extended") }
+  if station is :slot(slot) {
+    if slot >= @layout.slot_count { panic("the arm hit the cassette's frame") }
+    if @wafers.any(wafer => wafer.place is :across(lower) and lower <= slot <= lower + 1) {
+      panic("the arm entered a slanted slot")
+    }
+  }
+
+  inside = @wafers.count(wafer => wafer.place == place_in(station))
+  if inside > 1 { panic("the arm entered a doubled slot") }
+  if inside > 0 and level is :over { panic("the arm placed into an occupied station") }
+  if level is :under and @find(:blade) is not none { panic("the arm picked with a full blade") }
+}
+
+fn Simulator.start_chuck(edit self) {
+  if @reach?.station == :aligner { panic("the chuck turned with the blade under it") }
+  @shake(:chuck)
+}
+
+// The holder is moving, so its wafer needs vacuum to stay on.
+fn Simulator.shake(edit self, holder: Holder) {
+  at = @find(place_on(holder)) else return
+  match @vacuums[Int(holder)] {
+    :off => panic("a wafer was moved without vacuum")
+    :slipping => @wafers[at].place = :floor
+    :sealed | :leaking => {}
+  }
+}
+
+fn Simulator.hand_over(edit self, from: Place, to: Place, x: Int, y: Int) {
+  edit wafer = @wafers[@find(from) else return]
+  wafer.place = to
+  wafer.disk.x += F64(x)
+  wafer.disk.y += F64(y)
+}
+
+fn Simulator.find(self, place: Place) -> Int? { @wafers.find_where(wafer => wafer.place == place) }
+
+fn place_on(holder: Holder) -> Place {
+  match holder {
+    :blade => :blade
+    :chuck => :chuck
+  }
+}
+
+fn place_in(station: Station) -> Place {
+  match station {
+    :slot(slot) => :slot(slot)
+    :aligner => :chuck
+  }
+}
+
+// Like a real sensor, this reads the end of its range if the edge is beyond it, or isn't there.
+fn Simulator.sample(edit self, k: Int) -> Sample {
+  at = @find(:chuck) else return -32_768
+  distance = @wafers[at].disk.edge_distance(F64(k) * 360.0 / F64(@spin.count))
+  reading = distance - @nominal_radius + @edge_noise * @rng.normal()
+  Sample(reading.round().to_int_clamped(-32_768, 32_767))
+}
+
+// The beam crosses this share of a wafer's width, and so sees that share of a slanted one's rise.
+const beam_span = 0.2
+
+fn Simulator.latch(edit self, from: Height, to: Height) -> Sweep {
+  var shadows = List<(F64, F64)>(), stacked = Map<Int, F64>()
+  for wafer in @wafers {
+    thickness = wafer.disk.thickness
+    match wafer.place {
+      :slot(slot) => {
+        edit bottom = stacked.get_or_insert(slot, F64(@layout.seat(slot)))
+        shadows.push((bottom, bottom + thickness))
+        bottom += thickness
+      }
+      :across(slot) => {
+        (seat, half_pitch) = (F64(@layout.seat(slot)), F64(@layout.pitch) / 2.0)
+        bottom = seat + half_pitch * (1.0 - beam_span)
+        shadows.push((bottom, seat + half_pitch * (1.0 + beam_span) + thickness))
+      }
+      :blade | :chuck | :floor => {}
+    }
+  }
+
+  // Shadows that touch are seen as one.
+  var edges = List<F64>()
+  for (bottom, top) in shadows.sorted_by(shadow => shadow.0) {
+    if edges.last() is some(last) and bottom <= last {
+      edges[edges.size - 1] = max(last, top)
+    } else {
+      edges.extend([bottom, top])
+    }
+  }
+
+  var heights = List<Int>()
+  for edge in edges {
+    heights.push((edge + @beam_noise * @rng.normal()).round().to_int_clamped())
+  }
+
+  heights.sort()
+  Sweep {
+    starts_broken: heights.count(height => height < from) % 2 == 1,
+    edges: heights.filter(height => from <= height <= to).map(height => Height(height)),
+  }
+}

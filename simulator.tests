@@ -1,0 +1,78 @@
+import sim
+import tasks
+
+fn loaded() -> Simulator {
+  Simulator.new([
+    Wafer { place: :slot(0), disk: Disk { x: 500.0, notch: 90.0 } },
+    Wafer { place: :slot(1) },
+    Wafer { place: :slot(1) },
+    Wafer { place: :across(2) },
+  ])
+}
+
+fn run_all(commands: [Command]) {
+  for command in commands { expect Robot.run(command) is :done }
+}
+
+fn pick_first() {
+  run_all([:reach(:slot(0), :under, Offset {}), :lift])
+  expect Robot.grip(:blade) is :held
+}
+
+test "the beam sees a flat wafer, a pair and a slanted one" with Robot = loaded() {
+  expect Robot.sweep(40_000, 90_000)
+    == :swept(Sweep { edges: [44_000, 44_775, 54_000, 55_550, 68_000, 70_775] })
+  expect Robot.sweep(44_500, 55_000)
+    == :swept(Sweep { starts_broken: true, edges: [44_775, 54_000] })
+}
+
+test "a wafer keeps its offset from the blade to the chuck, and turns with it"
+    with Robot = loaded() {
+  pick_first()
+  run_all([
+    :retract,
+    :reach(:aligner, :over, Offset { x: 100 }),
+    :release(:blade),
+    :lower,
+    :retract,
+  ])
+  expect Robot.grip(:chuck) is :held
+  run_all([:turn(90_000), :spin(1_440)])
+
+  :samples(samples) = Robot.read_edge() else panic("no samples")
+  expect samples.size == 1_024 and samples[360] == 600
+
+  // The offset moves the notch from 180 degrees.
+  expect samples.find_min_by(sample => sample) == 719
+  expect Robot.read_edge() is :samples(rest) and rest.size == 416
+  expect Robot.read_edge() == :samples([])
+}
+
+test "a wafer that slips falls on the floor" with Robot = loaded() {
+  Robot.troubles[3] = :slip
+  pick_first()
+  run_all([:retract])
+  expect Robot.check_vacuum(:blade) is :lost
+  expect Robot.wafers[0].place == :floor
+}
+
+test "a move that would break a wafer panics" {
+  fetch: Command = :reach(:slot(0), :under, Offset {})
+  commands = each<List<Command>>(
+    [:reach(:slot(1), :under, Offset {})],
+    [:reach(:slot(2), :under, Offset {})],
+    [:reach(:slot(3), :over, Offset {})],
+    [:reach(:slot(0), :over, Offset {})],
+    [fetch, :lift, :retract],
+    [fetch, fetch],
+  )
+
+  tasks.isolated(() => obey_all(commands[..commands.size - 1]))
+  sim.allow_panics(1)
+  expect tasks.isolated(() => obey_all(commands)) fails tasks.StopReport { .. }
+}
+
+fn obey_all(commands: [Command]) {
+  var simulator = loaded()
+  for command in commands { simulator.obey(command) }
+}
