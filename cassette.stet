@@ -98,6 +98,7 @@ fn Layout.is_in_the_way(self, shadow: Shadow, slot: Int) -> Bool {
 // What the beam showed of one slot. A wafer that lies across slots is counted in the lowest of
 // them.
 pub data Reading { slot: Slot, wafer_count: Size }
+  where (slot is not :empty or wafer_count == 0) and (slot is not :single or wafer_count == 1)
 
 pub fn Layout.read_slot(self, shadows: [Shadow], slot: Int) -> Reading {
   require 0 <= slot < @slot_count
@@ -106,9 +107,6 @@ pub fn Layout.read_slot(self, shadows: [Shadow], slot: Int) -> Reading {
   spec seen = shadows.filter(shadow => intrudes(self, shadow, slot))
   claim (result.slot is :empty) == (seen.size == 0)
   claim (result.slot is :single) == (seen.size == 1 and lies_flat(self, seen[0], slot))
-
-  claim if result.slot is :empty { result.wafer_count == 0 }
-  claim if result.slot is :single { result.wafer_count == 1 }
 
   // Whatever the tolerances, the two things that would break wafers always block the slot.
   claim if shadows.any(shadow => is_pair(self, shadow, slot)) { result.slot.is_blocked() }
