@@ -40,10 +40,9 @@ pub type Simulator {
   pub edge_noise: F64 = 0.0,            // standard deviations, in micrometers
   pub beam_noise: F64 = 0.0,
 
-  // The calls of the port so far, and what goes wrong at a call, by its number from 0.
-  pub readonly call_count: Size = 0,
-  pub troubles: Map<Int, Trouble> = Map(),
+  pub readonly call_count: Size = 0,  // of the port, so far
 
+  troubles: Map<Int, Trouble> = Map(),  // by the number of the call
   rng: random.Rng,
   reach: Reach? = none,
   level: Level = :under,
@@ -55,6 +54,11 @@ pub type Simulator {
 // The seed sets the sensors' noise.
 pub fn Simulator.new(take wafers: List<Wafer>, seed: Int = 0) -> Simulator {
   Simulator { wafers, rng: random.new(seed) }
+}
+
+// Makes something go wrong at a later call of the port. The next one is 0.
+pub fn Simulator.cause(edit self, trouble: Trouble, calls_from_now: Size) {
+  @troubles[@call_count + calls_from_now] = trouble
 }
 
 pub Simulator is Robot {

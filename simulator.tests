@@ -49,7 +49,7 @@ test "a wafer keeps its offset from the blade to the chuck, and turns with it"
 }
 
 test "a wafer that slips falls on the floor" with Robot = loaded() {
-  Robot.troubles[3] = :slip
+  Robot.cause(:slip, 3)
   pick_first()
   run_all([:retract])
   expect Robot.check_vacuum(:blade) is :lost

@@ -1,0 +1,84 @@
+// The robot's sequences of moves. They stop at the first thing that goes wrong, and leave it to the
+// driver to decide whether a move is allowed and to record it.
+
+import ./cassette { Layout, Reading }
+import ./centering { Offset }
+import ./robot { Command, Holder, Robot, Station }
+
+// Something that went wrong in the machine.
+pub type Fault =
+  | hardware  // the robot reported a fault, or the wait for it was interrupted
+  | vacuum_lost
+  | not_released  // the wafer was still on the blade after it was set down
+  | not_empty     // there's a wafer on the blade or the chuck, where none should be
+
+Fault is Shown {
+  fn text(self) -> Text {
+    match self {
+      :hardware => "the robot didn't complete a command"
+      :vacuum_lost => "vacuum was lost"
+      :not_released => "the wafer didn't leave the blade"
+      :not_empty => "there's a wafer on the blade or the chuck"
+    }
+  }
+}
+
+fn run(command: Command) {
+  if Robot.run(command) is not :done { fail Fault.hardware }
+}
+
+fn grip(holder: Holder) -> Bool {
+  match Robot.grip(holder) {
+    :held => true
+    :open => false
+    :fault | :timed_out | :canceled | :malformed => fail Fault.hardware
+  }
+}
+
+fn check_vacuum(holder: Holder) {
+  match Robot.check_vacuum(holder) {
+    :held => {}
+    :lost => fail Fault.vacuum_lost
+    :fault | :timed_out | :canceled | :malformed => fail Fault.hardware
+  }
+}
+
+// Sweeps the cassette, once vacuum has shown that the robot holds no wafer. If it does hold one,
+// the vacuum is left on, so that it doesn't fall.
+pub fn map(layout: Layout) -> List<Reading> {
+  if grip(:blade) { fail Fault.not_empty }
+  run(:retract)
+  if grip(:chuck) { fail Fault.not_empty }
+
+  :swept(sweep) = Robot.sweep(layout.sweep_start(), layout.sweep_end()) else fail Fault.hardware
+  shadows = layout.shadows(sweep)
+  List.filled_by(layout.slot_count, slot => layout.read_slot(shadows, slot))
+}
+
+// Lifts a slot's wafer and grips it. If it won't seal, this puts it back and returns false.
+pub fn lift_from(slot: Size) -> Bool {
+  run(:reach(:slot(slot), :under, Offset {}))
+  run(:lift)
+  if grip(:blade) { return true }
+  run(:lower)
+  run(:retract)
+  false
+}
+
+pub fn withdraw_with_wafer() {
+  run(:retract)
+  check_vacuum(:blade)
+}
+
+// Leaves the blade extended, under the wafer that it was carrying.
+pub fn set_down(station: Station) {
+  // The seal may have broken while the arm stood still.
+  check_vacuum(:blade)
+  run(:reach(station, :over, Offset {}))
+  check_vacuum(:blade)
+  run(:release(:blade))
+  run(:lower)
+  if grip(:blade) { fail Fault.not_released }
+}
+
+pub fn withdraw_empty() { run(:retract) }

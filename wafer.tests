@@ -1,0 +1,113 @@
+import ./disk { Disk }
+import ./simulator { Simulator, Trouble }
+
+// Slot 0 is single, 1 empty, 2 doubled, 3 and 4 slanted, 5 single and 6 has a warped wafer.
+fn loaded() -> Simulator {
+  var robot = Simulator.new([
+    simulator.Wafer { place: :slot(0), disk: Disk { x: 1_200.0, y: -800.0, notch: 33.0 } },
+    simulator.Wafer { place: :slot(2) },
+    simulator.Wafer { place: :slot(2) },
+    simulator.Wafer { place: :across(3) },
+    simulator.Wafer { place: :slot(5), disk: Disk { x: -2_500.0, y: 300.0, notch: 270.0 } },
+    simulator.Wafer { place: :slot(6), is_warped: true },
+  ])
+  robot.beam_noise = 15.0
+  robot.edge_noise = 3.0
+  robot
+}
+
+with Robot = loaded()
+
+test "starting maps the cassette" {
+  ledger = Driver.start().ledger
+  expect ledger.slots()[..8]
+    == [:single, :empty, :doubled, :slanted, :slanted, :single, :single, :empty]
+  expect ledger.slot_count() == 25 and ledger.wafers.size == 6
+}
+
+test "the driver doesn't start with a wafer on the robot, or without a good sweep" {
+  Robot.wafers[0].place = each<simulator.Place>(:blade, :chuck)
+  expect Driver.start() fails Fault.not_empty
+
+  Robot.wafers[0].place = :slot(0)
+  Robot.cause(:stall, each(0..4))
+  expect Driver.start() fails Fault.hardware
+
+  Robot.sweep.answer_next(:swept(cassette.Sweep { starts_broken: true, edges: [] }))
+  expect Driver.start() fails BadSweep.starts_broken
+}
+
+test "a wafer is moved from one slot to another" {
+  var driver = Driver.start()
+  expect driver.pick(5) == 4
+  expect driver.ledger.wafers[4] == Wafer { location: :arm } and Robot.wafers[4].place == :blade
+
+  driver.place(24)
+  expect driver.ledger.wafers[4] == Wafer { location: :slot(24) }
+  expect Robot.wafers[4].place == :slot(24)
+  expect driver.ledger.slot(5) == :empty and driver.ledger.slot(24) == :single
+}
+
+test "a pick that isn't safe is refused, and nothing moves" {
+  var driver = Driver.start()
+  calls = Robot.call_count
+  expect driver.pick(each(2, 3, 4)) fails Refusal.slot_blocked
+  expect driver.pick(each(-1, 25)) fails Refusal.no_such_slot
+  expect driver.pick(1) fails Refusal.slot_empty
+  expect driver.place(1) fails Refusal.arm_empty
+  expect Robot.call_count == calls
+}
+
+test "a placement that isn't safe is refused, and nothing moves" {
+  var driver = Driver.start()
+  _ = driver.pick(0)
+  calls = Robot.call_count
+  expect driver.place(each(2, 3, 4)) fails Refusal.slot_blocked
+  expect driver.place(each(-1, 25)) fails Refusal.no_such_slot
+  expect driver.place(5) fails Refusal.slot_occupied
+  expect driver.pick(5) fails Refusal.arm_full
+  expect Robot.call_count == calls
+}
+
+test "a wafer that won't seal is left in its slot" {
+  var driver = Driver.start()
+  expect driver.pick(6) fails Refusal.no_grip
+  expect driver.ledger.wafers[5] == Wafer { location: :slot(6) }
+  expect Robot.wafers[5].place == :slot(6)
+  expect driver.pick(0) == 0
+}
+
+test "losing vacuum on the way out marks the wafer, and halts the robot" {
+  var driver = Driver.start()
+  Robot.cause(each<Trouble>(:leak, :slip), 3)
+  expect driver.pick(0) fails Fault.vacuum_lost
+  expect driver.ledger.wafers[0] == Wafer { location: :arm, is_uncertain: true }
+
+  calls = Robot.call_count
+  expect driver.place(0) fails Refusal.halted
+  expect driver.pick(5) fails Refusal.halted
+  expect Robot.call_count == calls
+}
+
+test "losing vacuum while waiting or on the way in marks the wafer" {
+  var driver = Driver.start()
+  _ = driver.pick(0)
+  Robot.cause(each<Trouble>(:leak, :slip), each(0, 1, 2))
+  expect driver.place(1) fails Fault.vacuum_lost
+  expect driver.ledger.wafers[0] == Wafer { location: :arm, is_uncertain: true }
+}
+
+test "a wafer that stays on the blade isn't recorded in the slot" {
+  var driver = Driver.start()
+  _ = driver.pick(0)
+  Robot.cause(:cling, 0)
+  expect driver.place(1) fails Fault.not_released
+  expect driver.ledger.wafers[0] == Wafer { location: :arm, is_uncertain: true }
+}
+
+test "an interrupted wait halts the robot" {
+  var driver = Driver.start()
+  Robot.run.answer_next(each(:timed_out, :canceled, :malformed))
+  expect driver.pick(0) fails Fault.hardware
+  expect driver.is_halted()
+}
