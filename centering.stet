@@ -72,8 +72,18 @@ pub fn fit(profile: Profile, shape: Shape) -> Fit fails Flaw {
   }
 }
 
-// Returns where the offset ends up when the chuck turns counterclockwise.
-pub fn Offset.turned(self, angle: Angle) -> Offset {
+// The chuck turns counterclockwise by `turn`, and the blade then picks the wafer up `shift` away
+// from the chuck's axis, which is where the turn has left its center.
+pub data Correction { fit: Fit, turn: Angle, shift: Offset }
+
+pub fn Fit.correction(self, wanted_notch: Angle) -> Correction {
+  claim (@notch + result.turn) % 360_000 == wanted_notch
+
+  turn = (wanted_notch - @notch).floor_mod(360_000)
+  Correction { fit: self, turn, shift: @offset.turned(turn) }
+}
+
+fn Offset.turned(self, angle: Angle) -> Offset {
   to = Direction.of(F64(angle) * (degree / 1_000.0))
   (x, y) = (F64(@x), F64(@y))
   Offset { x: i32(rounded(x * to.cos - y * to.sin)), y: i32(rounded(x * to.sin + y * to.cos)) }

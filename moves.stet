@@ -2,7 +2,8 @@
 // driver to decide whether a move is allowed and to record it.
 
 import ./cassette { Layout, Reading }
-import ./centering { Offset }
+import ./centering { Angle, Offset }
+import ./profile { Profile, SampleCount }
 import ./robot { Command, Holder, Robot, Station }
 
 // Something that went wrong in the machine.
@@ -10,6 +11,7 @@ pub type Fault =
   | hardware  // the robot reported a fault, or the wait for it was interrupted
   | vacuum_lost
   | not_released  // the wafer was still on the blade after it was set down
+  | bad_spin      // the samples didn't add up to one turn, so the chuck's angle is in doubt
   | not_empty     // there's a wafer on the blade or the chuck, where none should be
 
 Fault is Shown {
@@ -18,6 +20,7 @@ Fault is Shown {
       :hardware => "the robot didn't complete a command"
       :vacuum_lost => "vacuum was lost"
       :not_released => "the wafer didn't leave the blade"
+      :bad_spin => "the spin gave the wrong number of samples"
       :not_empty => "there's a wafer on the blade or the chuck"
     }
   }
@@ -82,3 +85,38 @@ pub fn set_down(station: Station) {
 }
 
 pub fn withdraw_empty() { run(:retract) }
+
+// Follows `set_down`. It hands the wafer over to the chuck, and measures it in one turn.
+pub fn scan(sample_count: SampleCount) -> Profile {
+  claim if succeeds { result.is_complete() }
+
+  if not grip(:chuck) { fail Fault.vacuum_lost }
+  run(:retract)
+  run(:spin(sample_count))
+
+  var profile = Profile.new(sample_count)
+  loop {
+    decreases profile.sample_count - profile.received
+
+    :samples(samples) = Robot.read_edge() else fail Fault.hardware
+    if samples.is_empty() { break }
+    profile.add(samples) catch _ { fail Fault.bad_spin }
+  }
+
+  check_vacuum(:chuck)
+  if not profile.is_complete() { fail Fault.bad_spin }
+  profile
+}
+
+pub fn turn_chuck(angle: Angle) {
+  run(:turn(angle))
+  check_vacuum(:chuck)
+}
+
+pub fn lift_from_aligner(shift: Offset) {
+  run(:reach(:aligner, :under, shift))
+  check_vacuum(:chuck)
+  run(:release(:chuck))
+  run(:lift)
+  if not grip(:blade) { fail Fault.vacuum_lost }
+}

@@ -6,7 +6,7 @@
 pub module
 
 import ./cassette { BadSweep, Layout }
-import ./centering { Shape }
+import ./centering { Angle, Correction, Flaw, Offset, Shape }
 import ./ledger { Ledger, Location, Wafer, only_changed }
 import ./moves
 import ./profile { SampleCount }
@@ -49,6 +49,9 @@ Refusal is Shown {
 // A Driver is for one load of one cassette. It can't be copied, since a copy's record would go
 // stale.
 pub unique type Driver { pub readonly setup: Setup, pub readonly ledger: Ledger }
+  // A wafer is only left on the aligner by a move that was cut short.
+  claim every wafer in @ledger.wafers { wafer.location is not :aligner or wafer.is_uncertain }
+
   claim every pub method {
     // The arm never enters a slot that the beam showed to be doubled, slanted or unclear.
     before Robot.run(command) {
@@ -175,6 +178,53 @@ pub fn Driver.place(edit self, slot: Int) fails Refusal | Fault uses robot.Robot
   @ledger.record(number, in_transit(:slot(to)))
   moves.withdraw_empty()
   @ledger.record(number, at_rest(:slot(to)))
+}
+
+// Spins the arm's wafer once on the aligner, and takes it back centered on the blade, with its
+// notch in the given direction. A wafer with a Flaw is taken back as it was.
+pub fn Driver.center(edit self, notch: Angle) -> Correction fails Refusal | Fault | Flaw
+    uses Robot {
+  claim (fails Refusal(_)) == ((old self).is_halted() or is_vacant(old @ledger, :arm))
+  claim before Robot.run(command) {
+    if command is :reach(station, _, _) { station is :aligner and is_vacant(old @ledger, :aligner) }
+  }
+
+  claim Robot.run.calls.count(call => call.args.command is :spin(_)) <= 1
+  claim if succeeds { (result.fit.notch + result.turn) % 360_000 == notch }
+  claim if succeeds {
+    Robot.run(:turn(result.turn)) returned :done
+      and Robot.run(:reach(:aligner, :under, result.shift)) returned :done
+  }
+
+  claim if fails Fault(_) {
+    is_marked(old @ledger, @ledger, :arm)
+  } else {
+    @ledger.wafers == old @ledger.wafers
+  }
+
+  if @is_halted() { fail Refusal.halted }
+  number = @ledger.wafer_at(:arm) else fail Refusal.arm_empty
+
+  @ledger.record(number, in_transit(:arm))
+  moves.set_down(:aligner)
+  @ledger.record(number, in_transit(:aligner))
+  profile = moves.scan(@setup.samples_per_turn)
+  fit = centering.fit(profile, @setup.shape) catch flaw {
+    take_from_aligner(edit @ledger, number, Offset {})
+    fail flaw
+  }
+
+  correction = fit.correction(notch)
+  moves.turn_chuck(correction.turn)
+  take_from_aligner(edit @ledger, number, correction.shift)
+  correction
+}
+
+inline fn take_from_aligner(edit ledger: Ledger, number: Size, shift: Offset) {
+  moves.lift_from_aligner(shift)
+  ledger.record(number, in_transit(:arm))
+  moves.withdraw_with_wafer()
+  ledger.record(number, at_rest(:arm))
 }
 
 fn Driver.usable_slot(self, slot: Int) -> Size {

@@ -111,3 +111,59 @@ test "an interrupted wait halts the robot" {
   expect driver.pick(0) fails Fault.hardware
   expect driver.is_halted()
 }
+
+// Whether a wafer is really within 2 micrometers of center, and its notch within 0.03 degrees.
+fn is_aligned(disk: Disk, notch: Angle) -> Bool {
+  turn = (disk.notch - F64(notch) / 1_000.0).floor_mod(360.0)
+  disk.x.hypot(disk.y) < 2.0 and min(turn, 360.0 - turn) < 0.03
+}
+
+test "one spin centers a wafer and turns its notch" {
+  notch = each(0, 33_000, 180_000, 359_999)
+  var driver = Driver.start()
+  _ = driver.pick(0)
+  correction = driver.center(notch)
+  expect driver.ledger.wafers[0] == Wafer { location: :arm }
+  expect (correction.fit.offset.x - 1_200).abs() <= 1 and (correction.fit.offset.y + 800).abs() <= 1
+  expect Robot.run.calls.count(call => call.args.command is :spin(_)) == 1
+
+  driver.place(1)
+  expect Robot.wafers[0].place == :slot(1) and is_aligned(Robot.wafers[0].disk, notch)
+}
+
+test "a flawed wafer comes back on the arm as it was" {
+  disk = Disk { x: 6_000.0, notch: 12.0 }
+  Robot.wafers[0].disk = disk
+  var driver = Driver.start()
+  expect driver.center(0) fails Refusal.arm_empty
+  _ = driver.pick(0)
+  expect driver.center(0) fails Flaw.too_far_off
+  expect driver.ledger.wafers[0] == Wafer { location: :arm }
+  driver.place(0)
+  expect Robot.wafers[0].disk == disk
+}
+
+test "losing vacuum during the spin marks the wafer, at the aligner" {
+  var driver = Driver.start()
+  _ = driver.pick(0)
+  Robot.cause(each<Trouble>(:leak, :slip), each(8..18))
+  expect driver.center(0) fails Fault.vacuum_lost
+  expect driver.ledger.wafers[0] == Wafer { location: :aligner, is_uncertain: true }
+  expect driver.center(0) fails Refusal.halted
+}
+
+test "a chuck that won't seal halts the robot" {
+  var driver = Driver.start()
+  _ = driver.pick(0)
+  Robot.wafers[0].is_warped = true
+  expect driver.center(0) fails Fault.vacuum_lost
+  expect driver.ledger.wafers[0] == Wafer { location: :aligner, is_uncertain: true }
+}
+
+test "a spin with the wrong number of samples isn't fitted" {
+  var driver = Driver.start()
+  _ = driver.pick(0)
+  Robot.cause(each<Trouble>(:lost_sample, :extra_sample), 0)
+  expect driver.center(0) fails Fault.bad_spin
+  expect driver.ledger.wafers[0] == Wafer { location: :aligner, is_uncertain: true }
+}
