@@ -5,7 +5,7 @@
 
 pub module
 
-import ./cassette { BadSweep, Layout }
+import ./cassette { BadSweep, Layout, Slot }
 import ./centering { Angle, Correction, Flaw, Offset, Shape }
 import ./ledger { Ledger, Location, Wafer, only_changed }
 import ./moves
@@ -43,6 +43,23 @@ Refusal is Shown {
       :arm_empty => "the arm has no wafer"
       :no_grip => "the wafer wouldn't seal, so it was left in its slot"
     }
+  }
+}
+
+// A wafer that wasn't centered is back in its slot as it was.
+pub type Outcome = centered(Correction) | flawed(Flaw) | no_grip
+
+pub data Placement { wafer: Size, slot: Size, outcome: Outcome }
+
+// There's a placement for each slot that's single, from the bottom up.
+pub data Report { slots: List<Slot>, placements: List<Placement> }
+
+// A fault cut `center_all` short, after it had finished these placements.
+pub data Interrupted { fault: Fault, placements: List<Placement> }
+
+Interrupted is Shown {
+  fn text(self) -> Text {
+    "{@fault}, after {@placements.size.with_noun("wafer", "wafers")}"
   }
 }
 
@@ -225,6 +242,50 @@ inline fn take_from_aligner(edit ledger: Ledger, number: Size, shift: Offset) {
   ledger.record(number, in_transit(:arm))
   moves.withdraw_with_wafer()
   ledger.record(number, at_rest(:arm))
+}
+
+// Centers each wafer that's alone and flat in its slot, and puts it back there.
+pub fn Driver.center_all(edit self, notch: Angle) -> Report fails Refusal | Interrupted uses Robot {
+  claim (fails Refusal(_)) == ((old self).is_halted() or not is_vacant(old @ledger, :arm))
+  claim if fails Interrupted(_) { @is_halted() } else { @ledger.wafers == old @ledger.wafers }
+  claim if succeeds { result.slots == (old @ledger).slots() }
+  claim if succeeds {
+    result.placements.map(placement => Int(placement.slot))
+      == range_list(0, result.slots.size).filter(slot => result.slots[slot] is :single)
+  }
+
+  if @is_halted() { fail Refusal.halted }
+  if @ledger.wafer_at(:arm) is not none { fail Refusal.arm_full }
+
+  slots = @ledger.slots()
+  var placements = List<Placement>()
+  for slot, contents in slots {
+    invariant @ledger.mapped == old @ledger.mapped and @ledger.wafers == old @ledger.wafers
+
+    if contents is not :single { continue }
+    wafer = @ledger.wafer_at(:slot(slot)) else panic("a single slot has a wafer")
+    outcome = @center_in_place(slot, notch) catch Fault(fault) {
+      fail Interrupted { fault, placements }
+    }
+
+    placements.push(Placement { wafer, slot, outcome })
+  }
+
+  Report { slots, placements }
+}
+
+fn Driver.center_in_place(edit self, slot: Size, notch: Angle) -> Outcome {
+  proved require not @is_halted() and is_vacant(@ledger, :arm)
+  proved require slot < @ledger.slot_count() and @ledger.slot(slot) is :single
+
+  claim never fails Refusal(_)
+  claim @ledger.mapped == old @ledger.mapped
+  claim if fails { @is_halted() } else { @ledger.wafers == old @ledger.wafers }
+
+  _ = @pick(slot) catch Refusal.no_grip { return :no_grip }
+  outcome = Outcome.centered(@center(notch)) catch Flaw(flaw) { Outcome.flawed(flaw) }
+  @place(slot)
+  outcome
 }
 
 fn Driver.usable_slot(self, slot: Int) -> Size {

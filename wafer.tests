@@ -167,3 +167,40 @@ test "a spin with the wrong number of samples isn't fitted" {
   expect driver.center(0) fails Fault.bad_spin
   expect driver.ledger.wafers[0] == Wafer { location: :aligner, is_uncertain: true }
 }
+
+test "every good wafer is centered, and the rest are left as they were" {
+  Robot.wafers.push(simulator.Wafer { place: :slot(24), disk: Disk { x: 90.0, notch_depth: 0.0 } })
+  before = copy Robot.wafers
+  var driver = Driver.start()
+  report = driver.center_all(90_000)
+
+  expect report.slots[..7] == [:single, :empty, :doubled, :slanted, :slanted, :single, :single]
+  expect report.placements.map(one => (one.wafer, one.slot)) == [(0, 0), (4, 5), (5, 6), (6, 24)]
+  expect report.placements[..2].all(placement => placement.outcome is :centered(_))
+  expect report.placements[2].outcome == :no_grip
+  expect report.placements[3].outcome == :flawed(:no_notch)
+  for number, wafer in Robot.wafers {
+    expect wafer.place == before[number].place
+    expect if number is 0 | 4 { is_aligned(wafer.disk, 90_000) } else { wafer == before[number] }
+  }
+}
+
+test "an empty cassette has no placements" {
+  Robot.wafers.clear()
+  var driver = Driver.start()
+  expect driver.center_all(0) == Report { slots: List.filled(25, Slot.empty), placements: [] }
+}
+
+test "a batch doesn't start with a wafer on the arm" {
+  var driver = Driver.start()
+  _ = driver.pick(5)
+  expect driver.center_all(0) fails Refusal.arm_full
+}
+
+test "a fault in a batch still reports the wafers that were finished" {
+  var driver = Driver.start()
+  Robot.cause(:slip, 43)  // The first wafer takes 40 calls, and the next is gripped 3 later.
+  expect driver.center_all(0) fails Interrupted { fault: :vacuum_lost, placements: [_] }
+  expect driver.ledger.uncertain_wafer() == 4
+  expect driver.center_all(0) fails Refusal.halted
+}
