@@ -66,6 +66,14 @@ pub fn Ledger.slot(self, slot: Size) -> Slot {
 
 pub fn Ledger.slots(self) -> List<Slot> { List.filled_by(@slot_count(), slot => @slot(slot)) }
 
+// What a sweep should show now.
+internal fn Ledger.readings(self) -> List<Reading> {
+  List.filled_by(@slot_count(), slot => Reading {
+    slot: @slot(slot),
+    wafer_count: @count_at(:slot(slot)),
+  })
+}
+
 // The number of the first wafer at a location.
 pub fn Ledger.wafer_at(self, location: Location) -> Size? {
   @wafers.find_where(wafer => wafer.location == location)

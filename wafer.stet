@@ -30,6 +30,8 @@ pub type Refusal =
   | arm_full
   | arm_empty
   | no_grip
+  | not_halted
+  | cassette_changed
 
 Refusal is Shown {
   fn text(self) -> Text {
@@ -42,6 +44,8 @@ Refusal is Shown {
       :arm_full => "the arm already has a wafer"
       :arm_empty => "the arm has no wafer"
       :no_grip => "the wafer wouldn't seal, so it was left in its slot"
+      :not_halted => "no wafer's location is uncertain"
+      :cassette_changed => "the cassette doesn't match the record"
     }
   }
 }
@@ -66,6 +70,9 @@ Interrupted is Shown {
 // A Driver is for one load of one cassette. It can't be copied, since a copy's record would go
 // stale.
 pub unique type Driver { pub readonly setup: Setup, pub readonly ledger: Ledger }
+  // Only the wafer that was being moved can be uncertain.
+  claim @ledger.wafers.count(wafer => wafer.is_uncertain) <= 1
+
   // A wafer is only left on the aligner by a move that was cut short.
   claim every wafer in @ledger.wafers { wafer.location is not :aligner or wafer.is_uncertain }
 
@@ -88,7 +95,7 @@ pub unique type Driver { pub readonly setup: Setup, pub readonly ledger: Ledger 
   claim every pub method {
     before Robot.run(_) { not Robot.check_vacuum returned :lost }
   }
-  claim every pub method {
+  claim every pub method except [recover] {
     if (old self).is_halted() { Robot.run never called and @is_halted() }
   }
 
@@ -286,6 +293,38 @@ fn Driver.center_in_place(edit self, slot: Size, notch: Angle) -> Outcome {
   outcome = Outcome.centered(@center(notch)) catch Flaw(flaw) { Outcome.flawed(flaw) }
   @place(slot)
   outcome
+}
+
+// What a person did with the uncertain wafer.
+pub type Found = in_slot(Int) | removed
+
+// Ends a halt, once a person has taken the uncertain wafer off the robot. It sweeps the cassette
+// again, and only takes their word if every slot then agrees with the record.
+pub fn Driver.recover(edit self, found: Found) fails Refusal | Fault | BadSweep uses Robot {
+  claim before Robot.run(command) { command is :retract }
+  claim if fails { @ledger.wafers == old @ledger.wafers }
+  claim if succeeds {
+    Robot.sweep called
+      and not @is_halted()
+      and (old @ledger).uncertain_wafer() is some(number)
+      and only_changed(old @ledger.wafers, @ledger.wafers, number)
+      and match found {
+        :in_slot(slot) => @ledger.wafers[number].location is :slot(at) and at == slot
+        :removed => @ledger.wafers[number].location is :removed
+      }
+  }
+
+  number = @ledger.uncertain_wafer() else fail Refusal.not_halted
+  var expected = copy @ledger
+  expected.record(number, at_rest(:removed))
+  if found is :in_slot(slot) {
+    to = @usable_slot(slot)
+    if expected.wafer_at(:slot(to)) is not none { fail Refusal.slot_occupied }
+    expected.record(number, at_rest(:slot(to)))
+  }
+
+  if moves.map(@setup.layout) != expected.readings() { fail Refusal.cassette_changed }
+  @ledger = expected
 }
 
 fn Driver.usable_slot(self, slot: Int) -> Size {

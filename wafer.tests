@@ -204,3 +204,38 @@ test "a fault in a batch still reports the wafers that were finished" {
   expect driver.ledger.uncertain_wafer() == 4
   expect driver.center_all(0) fails Refusal.halted
 }
+
+test "a halt ends when the wafer is put in a free slot, or taken away" {
+  var driver = Driver.start()
+  expect driver.recover(:removed) fails Refusal.not_halted
+  Robot.cause(:slip, 3)
+  expect driver.pick(0) fails Fault.vacuum_lost
+
+  (found, place, location) = each<(Found, simulator.Place, Location)>(
+    (:in_slot(0), :slot(0), :slot(0)),
+    (:in_slot(9), :slot(9), :slot(9)),
+    (:removed, :floor, :removed),
+  )
+  Robot.wafers[0].place = place
+  driver.recover(found)
+  expect driver.ledger.wafers[0] == Wafer { location }
+  expect driver.pick(5) == 4
+}
+
+test "a halt doesn't end on a word that the sensors contradict" {
+  var driver = Driver.start()
+  Robot.cause(:leak, 3)
+  expect driver.pick(0) fails Fault.vacuum_lost
+  expect driver.recover(:in_slot(0)) fails Fault.not_empty
+
+  Robot.wafers[0].place = :slot(1)
+  expect driver.recover(each<Found>(:in_slot(0), :removed)) fails Refusal.cassette_changed
+  expect driver.recover(:in_slot(2)) fails Refusal.slot_blocked
+  expect driver.recover(:in_slot(5)) fails Refusal.slot_occupied
+  expect driver.recover(:in_slot(25)) fails Refusal.no_such_slot
+
+  // The wafer is where they say, but they've knocked another one askew.
+  Robot.wafers[4].place = :across(7)
+  expect driver.recover(:in_slot(1)) fails Refusal.cassette_changed
+  expect driver.ledger.wafers[0] == Wafer { location: :arm, is_uncertain: true }
+}
