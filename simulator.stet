@@ -148,7 +148,10 @@ fn Simulator.obey(edit self, command: Command) {
       Reach { station, shift } = @reach else panic("the blade was lowered outside a station")
       if @vacuums[Int(Holder.blade)] is not :off { panic("a wafer was set down while it was held") }
       @level = :under
-      if @pending == :cling {
+
+      // A warped wafer never clings. It would read just like an empty blade, so no driver could
+      // tell.
+      if @pending == :cling and @find(:blade) is some(at) and not @wafers[at].is_warped {
         @pending = none
       } else {
         @hand_over(:blade, place_in(station), shift.x, shift.y)
