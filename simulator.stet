@@ -95,7 +95,8 @@ pub Simulator is Robot {
     @shake(:chuck)
     size = min(fifo_size, @spin.count - @spin.read)
     var samples = List<Sample>()
-    for k in @spin.read..@spin.read + size { samples.push(@sample(k)) }
+    disk = @find(:chuck).map(at => @wafers[at].disk)
+    for k in @spin.read..@spin.read + size { samples.push(@sample(disk, k)) }
     @spin.read += size
 
     if size > 0 and @pending is some(:lost_sample | :extra_sample) {
@@ -226,9 +227,9 @@ fn place_in(station: Station) -> Place {
 }
 
 // Like a real sensor, this reads the end of its range if the edge is beyond it, or isn't there.
-fn Simulator.sample(edit self, k: Int) -> Sample {
-  at = @find(:chuck) else return -32_768
-  distance = @wafers[at].disk.edge_distance(F64(k) * 360.0 / F64(@spin.count))
+fn Simulator.sample(edit self, on_chuck: Disk?, k: Int) -> Sample {
+  disk = on_chuck else return -32_768
+  distance = disk.edge_distance(F64(k) * 360.0 / F64(@spin.count))
   reading = distance - @nominal_radius + @edge_noise * @rng.normal()
   Sample(reading.round().to_int_clamped(-32_768, 32_767))
 }
