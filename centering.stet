@@ -6,7 +6,6 @@
 
 pub module
 
-import arrays
 import math { tau }
 import ./profile { Profile, sector_count }
 
@@ -56,7 +55,7 @@ pub fn fit(profile: Profile, shape: Shape) -> Fit fails Flaw {
 
   claim never allocates
 
-  points: Points = arrays.filled_by(sector => point_of(profile, sector))
+  points = points_of(profile)
   window = find_notch(points, shape)
   circle = fit_circle(points, window, F64(shape.radius))
   if circle.x.hypot(circle.y) > F64(shape.max_offset) { fail :too_far_off }
@@ -99,12 +98,18 @@ data Direction { cos: F64, sin: F64 }
 
 fn Direction.of(radians: F64) -> Direction { Direction { cos: radians.cos(), sin: radians.sin() } }
 
-const sector_middles: [Direction; sector_count] =
-  arrays.filled_by(sector => Direction.of((F64(sector) + 0.5) * degree))
+const sector_middles: List<Direction> =
+  List.filled_by(sector_count, sector => Direction.of((F64(sector) + 0.5) * degree))
 
 // A sector's mean sample, and the mean of its samples' directions.
 data Point { mean: F64, direction: Direction }
 type Points = [Point; sector_count]
+
+fn points_of(profile: Profile) -> Points {
+  var points = [Point { mean: 0.0, direction: sector_middles[0] }; sector_count]
+  for sector in 0..sector_count { points[sector] = point_of(profile, sector) }
+  points
+}
 
 inline fn point_of(profile: Profile, sector: Int) -> Point {
   (start, end) = (profile.start_of(sector), profile.start_of(sector + 1))
