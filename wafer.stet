@@ -102,6 +102,22 @@ pub unique type Driver { pub readonly setup: Setup, pub readonly ledger: Ledger 
 // Maps the cassette. Start a new Driver whenever someone has had a hand in it.
 pub fn Driver.start(setup: Setup = Setup {}) -> Driver fails BadSweep | Fault uses robot.Robot {
   claim before Robot.run(command) { command is :retract }
+  claim before Robot.sweep(from, to) {
+    from == setup.layout.sweep_start() and to == setup.layout.sweep_end()
+  }
+
+  // The record starts as just what the sweep showed.
+  claim if succeeds {
+    result.ledger.slot_count() == setup.layout.slot_count and not result.is_halted()
+  }
+
+  claim if succeeds {
+    last Robot.sweep returned :swept(sweep) and every slot in 0..setup.layout.slot_count {
+      reading = setup.layout.read_slot(setup.layout.shadows(sweep), slot)
+      result.ledger.mapped[slot] == reading.slot
+        and result.ledger.count_at(:slot(slot)) == reading.wafer_count
+    }
+  }
 
   Driver { setup, ledger: Ledger.new(moves.map(setup.layout)) }
 }
@@ -211,6 +227,10 @@ pub fn Driver.center(edit self, notch: Angle) -> Correction fails Refusal | Faul
   claim (fails Refusal(_)) == ((old self).is_halted() or is_vacant(old @ledger, :arm))
   claim before Robot.run(command) {
     if command is :reach(station, _, _) { station is :aligner and is_vacant(old @ledger, :aligner) }
+  }
+
+  claim if not fails Fault(_) {
+    after Robot.run(_) returned _ { Robot.check_vacuum(:blade) returned :held }
   }
 
   claim Robot.run.calls.count(call => call.args.command is :spin(_)) <= 1
