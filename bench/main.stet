@@ -1,0 +1,39 @@
+// Times the work of one spin, from the first sample to the fit, and of mapping one cassette.
+import extra/timing
+import ../cassette { Height, Layout, Reading, Sweep }
+import ../centering { Fit, Shape }
+import ../disk { Disk }
+import ../profile { Profile, Sample }
+
+fn spin(count: Size) -> List<Sample> {
+  disk = Disk { x: 1_200.0, y: -800.0, notch: 33.0 }
+  List.filled_by(count, k => {
+    beyond = disk.edge_distance(F64(k) * 360.0 / F64(count)) - disk.radius
+    Sample(beyond.round().to_int() else panic("the edge is finite"))
+  })
+}
+
+// The samples come in chunks, as they would from a sensor.
+fn fit(samples: [Sample]) -> Fit {
+  var profile = Profile.new(samples.size)
+  for chunk in samples.chunks(1_024) { profile.add(chunk) }
+  centering.fit(profile, Shape {})
+}
+
+fn map(layout: Layout, sweep: Sweep) -> List<Reading> {
+  shadows = layout.shadows(sweep)
+  List.filled_by(layout.slot_count, slot => layout.read_slot(shadows, slot))
+}
+
+fn main() {
+  layout = Layout {}
+  edges = List.filled_by(50, i => Height(layout.seat(i / 2) + i % 2 * layout.thickness))
+  sweeps = timing.inputs([Sweep { edges }])
+  spins = [1_440, 7_200, 36_000, 1_000_000].map(count => (count, timing.inputs([spin(count)])))
+  report = timing.run((edit bench) => {
+    bench.time("map 25 slots", sweeps, sweep => map(layout, sweep))
+    for (count, samples) in spins { bench.time("fit {count} samples", samples, one => fit(one)) }
+  })
+
+  Console.print(report.text())
+}
