@@ -4,6 +4,7 @@
 - **Can someone reach into the cassette after it's mapped?** SPEC.md names no door switch, so the driver takes it that nobody does. After any work by hand, the program has to map the cassette again.
 - **What does the robot do after it loses a wafer?** SPEC.md only says to mark it uncertain. The driver also stops, since the wafer could be lying in the arm's way, until a person says where it is.
 - **Where does a centered wafer go?** SPEC.md names one cassette and no other station, so it goes back to that cassette.
+- **Does the robot have any sensor for a wafer on the blade but vacuum?** The driver assumes not. So it can't notice a warped wafer, which never seals, staying on the blade, or being there when it starts.
 
 ## Rules that must always hold
 1. The arm never enters a doubled or slanted slot, or any other that the beam couldn't show to be safe.
@@ -12,3 +13,16 @@
 4. Every wafer has exactly one recorded location. It's marked uncertain if vacuum is lost in transit, and then nothing moves.
 5. The notch never pulls a wafer off center: its samples are left out of the centering fit.
 6. A wafer that's reported as centered is centered, with its notch where it was asked for, after one spin and one pass over the samples.
+
+## Other rules
+- A slot is `unclear`, and blocked, if its shadow is neither a flat wafer, a stack nor a slant, or if anything is in the gap above or below it. So a stack of three blocks the slot above it too.
+- A slanted wafer blocks every slot that it's in the way of, and is recorded in the lowest. A stack has an entry for each wafer that its thickness accounts for, and a speck has none.
+- A sweep is refused whole if the beam is broken at either end, or its heights don't rise or are out of range.
+- A wafer that won't seal in its slot is set down again and stays certain. One that won't seal at the aligner counts as a loss of vacuum.
+- An uncertain wafer's location is the last one that was confirmed.
+- A spin with too few or too many samples is a fault, since the chuck's angle is then in doubt.
+- A wafer that's too far off center, is the wrong size, has no notch or has a bad edge goes back uncorrected. Flats aren't supported, and are refused as flaws.
+- A chip within about a degree of the notch can't be told from it. It's left out of the centering fit, but shifts the notch's angle.
+- A turn needs at least 1,440 samples, and a 450 mm wafer needs more for its notch to be seen every time.
+- `recover` refuses if anything else in the cassette has changed, even for the better. Start a new driver then, which numbers the wafers afresh.
+- The driver sets no time limits. The port's provider does, or the caller's deadline.
