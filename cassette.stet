@@ -78,8 +78,22 @@ pub fn Layout.shadows(self, sweep: Sweep) -> List<Shadow> fails BadSweep {
   List.filled_by(edges.size / 2, i => Shadow { bottom: edges[2 * i], top: edges[2 * i + 1] })
 }
 
-pub fn Layout.sweep_start(self) -> Height { Height(@floor(0)) }
-pub fn Layout.sweep_end(self) -> Height { Height(@ceiling(@slot_count - 1)) }
+// The sweep takes in every shadow that could be in the way of a slot.
+pub fn Layout.sweep_start(self) -> Height {
+  claim every shadow: Shadow {
+    if intrudes(self, shadow, 0) { shadow.top > result }
+  }
+
+  Height(@floor(0))
+}
+
+pub fn Layout.sweep_end(self) -> Height {
+  claim every shadow: Shadow {
+    if intrudes(self, shadow, @slot_count - 1) { shadow.bottom < result }
+  }
+
+  Height(@ceiling(@slot_count - 1))
+}
 
 pub fn Layout.seat(self, slot: Int) -> Int { Int(@first_seat) + slot * @pitch }
 

@@ -134,6 +134,16 @@ test "a wafer with two notches is refused" {
   expect fit_of(List.filled_by(7_200, k => min(one[k], other[k]))) fails :bad_edge
 }
 
+test "a wafer with a flat is refused" {
+  // This flat is 57.5 mm long, and faces along the x axis.
+  samples = List.filled_by(7_200, k => {
+    cos = (F64(k) / 20.0 * degree).cos()
+    Sample(if cos > 0.9 { min(0, rounded(147_219.0 / cos) - 150_000) } else { 0 })
+  })
+
+  expect fit_of(samples) fails :bad_edge
+}
+
 test "nonsense from the sensor is refused, whatever the shape" (shape: Shape, levels: [Sample; 3]) {
   // Three level stretches never have a dip that's as narrow as a notch.
   expect fit_of(List.filled_by(1_440, k => levels[k / 480]), shape) fails _

@@ -85,6 +85,7 @@ pub unique type Driver { pub readonly setup: Setup, pub readonly ledger: Ledger 
     }
   }
 
+  // The map stays as it was swept, and no wafer is added to the record or dropped from it.
   claim every pub method { @ledger.mapped == old @ledger.mapped }
   claim every pub method { @ledger.wafers.size == old @ledger.wafers.size }
 
@@ -99,8 +100,18 @@ pub unique type Driver { pub readonly setup: Setup, pub readonly ledger: Ledger 
     if (old self).is_halted() { Robot.run never called and @is_halted() }
   }
 
+  // The same goes for a command that the robot didn't finish.
+  claim every pub method {
+    if any Robot.run(_) returned answer { answer is not :done } { @is_halted() }
+  }
+  claim every pub method {
+    before Robot.run(_) {
+      every Robot.run(_) returned answer { answer is :done }
+    }
+  }
+
 // Maps the cassette. Start a new Driver whenever someone has had a hand in it.
-pub fn Driver.start(setup: Setup = Setup {}) -> Driver fails BadSweep | Fault uses robot.Robot {
+pub fn Driver.start(setup: Setup = Setup {}) -> Driver fails BadSweep | Fault uses Robot {
   claim before Robot.run(command) { command is :retract }
   claim before Robot.sweep(from, to) {
     from == setup.layout.sweep_start() and to == setup.layout.sweep_end()
@@ -129,7 +140,7 @@ pub fn Driver.is_halted(self) -> Bool {
 }
 
 // Takes a slot's wafer onto the arm, and returns its number in the ledger.
-pub fn Driver.pick(edit self, slot: Int) -> Size fails Refusal | Fault uses robot.Robot {
+pub fn Driver.pick(edit self, slot: Int) -> Size fails Refusal | Fault uses Robot {
   spec may_pick = not (old self).is_halted()
     and is_vacant(old @ledger, :arm)
     and 0 <= slot < (old @ledger).slot_count()
@@ -180,7 +191,7 @@ pub fn Driver.pick(edit self, slot: Int) -> Size fails Refusal | Fault uses robo
 }
 
 // Puts the arm's wafer in an empty slot.
-pub fn Driver.place(edit self, slot: Int) fails Refusal | Fault uses robot.Robot {
+pub fn Driver.place(edit self, slot: Int) fails Refusal | Fault uses Robot {
   spec may_place = not (old self).is_halted()
     and not is_vacant(old @ledger, :arm)
     and 0 <= slot < (old @ledger).slot_count()
