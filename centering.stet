@@ -249,9 +249,12 @@ fn Edge.measure_notch(self, window: Window) -> F64 fails Flaw {
 
 // Returns the centroid, in degrees, of what's missing from the sectors from `first` to `last`.
 fn Edge.centroid(self, window: Window, first: Int, last: Int) -> F64 fails Flaw {
-  // No wafer is quite round, so depths are taken from a line between the window's two neighbors.
+  // No wafer is quite round, so the area is taken from a line between the window's two neighbors.
   (before, after) = (window.first() - 1, window.last() + 1)
   tilt = (@excess(after) - @excess(before)) / F64(after - before)
+
+  // A notch has to dip below both of them, or a step in the edge could pass for one.
+  lower_side = min(@excess(before), @excess(after))
 
   // Positions are counted in samples, from the start of the first sector.
   spacing = tau / F64(@profile.sample_count)
@@ -268,7 +271,7 @@ fn Edge.centroid(self, window: Window, first: Int, last: Int) -> F64 fails Flaw 
     missing += missing_here
     moment += rim_moment - F64(sector.moment) + position * missing_here
     position += size
-    depth = max(depth, rim - F64(sector.lowest))
+    depth = max(depth, @circle.sample(to) + lower_side - F64(sector.lowest))
   }
 
   // The depth rules out a broad, shallow dent, and the area rules out a glitch. A right-angled V

@@ -144,6 +144,12 @@ test "a wafer with a flat is refused" {
   expect fit_of(samples) fails :bad_edge
 }
 
+test "a step in the edge isn't taken for the notch" {
+  shape = Shape { radius: 174, notch_width: 2, notch_depth: 11, roundness: 5, max_offset: 4 }
+  levels: [Sample; 3] = [18, 16, 24]
+  expect fit_of(List.filled_by(1_440, k => levels[k / 480]), shape) fails :no_notch
+}
+
 test "nonsense from the sensor is refused, whatever the shape" (shape: Shape, levels: [Sample; 3]) {
   // Three level stretches never have a dip that's as narrow as a notch.
   expect fit_of(List.filled_by(1_440, k => levels[k / 480]), shape) fails _
