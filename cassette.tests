@@ -54,6 +54,25 @@ test "a flat wafer that shares its slot with a slanted one is blocked, and still
   expect counts(edges) == [0, 2, 1, 0]
 }
 
+// These shadows are too thin for a slant and too thick for a speck, so they can be anywhere.
+test "a wafer that's midway between two seats is counted in the lower slot" {
+  expect counts([24_999, 25_499]) == [0, 1, 0, 0]
+  expect counts([25_000, 25_500]) == [0, 1, 0, 0]
+  expect counts([25_001, 25_501]) == [0, 0, 1, 0]
+}
+
+test "a wafer beyond the first or last seat is counted in the slot at that end" {
+  expect counts([2_350, 3_125]) == [1, 0, 0, 0]
+  expect counts([48_725, 49_500]) == [0, 0, 0, 1]
+}
+
+test "a flat wafer is counted in its own slot until it's far enough off to be a slant" {
+  expect counts([17_501, 18_276]) == [0, 1, 0, 0]
+  expect counts([22_499, 23_274]) == [0, 1, 0, 0]
+  expect slots([17_500, 18_275]) == [:slanted, :slanted, :empty, :empty]
+  expect counts([17_500, 18_275]) == [1, 0, 0, 0]
+}
+
 test "a speck blocks the slots that it's in the way of, but isn't a wafer" {
   expect slots([25_000, 25_040]) == [:empty, :unclear, :unclear, :empty]
   expect counts([25_000, 25_040]) == [0, 0, 0, 0]

@@ -239,3 +239,59 @@ test "a halt doesn't end on a word that the sensors contradict" {
   expect driver.recover(:in_slot(1)) fails Refusal.cassette_changed
   expect driver.ledger.wafers[0] == Wafer { location: :arm, is_uncertain: true }
 }
+
+fn latch_next(edges: [cassette.Height]) {
+  Robot.sweep.answer_next(:swept(cassette.Sweep { edges }))
+}
+
+// The slots above the named ones are empty. Wafer n is certain, and in slot `homes[n]`.
+fn expect_record(driver: Driver, slots: [Slot], homes: [Size]) {
+  expect driver.ledger.slots() == slots + List.filled(25 - slots.size, Slot.empty)
+  expect driver.ledger.wafers == homes.map(slot => Wafer { location: :slot(slot) })
+}
+
+fn expect_map(edges: [cassette.Height], slots: [Slot], homes: [Size]) {
+  latch_next(edges)
+  expect_record(Driver.start(), slots, homes)
+}
+
+// There's a wafer in each of slots 0, 1 and 2, and the middle one is 0.6 mm low.
+const one_bowed: List<cassette.Height> = [44_000, 44_775, 53_400, 54_175, 64_000, 64_775]
+
+test "a low wafer is recorded in its own slot, and the slot below is unclear" {
+  expect_map(one_bowed, [:unclear, :unclear, :single], [0, 1, 2])
+  expect_map([53_400, 54_175], [:unclear, :unclear], [1])
+  expect_map([44_000, 45_550, 53_400, 54_175], [:doubled, :unclear], [0, 0, 1])
+  expect_map([48_000, 50_775, 63_400, 64_175], [:slanted, :slanted, :unclear], [0, 2])
+}
+
+test "a wafer is in the same slot on either side of the seat's tolerance" {
+  expect_map([44_000, 44_775, 53_500, 54_275], [:single, :single], [0, 1])
+  expect_map([44_000, 44_775, 53_499, 54_274], [:unclear, :unclear], [0, 1])
+}
+
+test "a high wafer is recorded in its own slot, and the slot above is unclear" {
+  expect_map(
+    [44_000, 44_775, 56_000, 56_775, 64_000, 64_775],
+    [:single, :unclear, :unclear],
+    [0, 1, 2],
+  )
+}
+
+test "a cassette that sits low has each wafer recorded in its own slot" {
+  edges = List.filled_by(50, i => cassette.Height(43_400 + i / 2 * 10_000 + i % 2 * 775))
+  expect_map(edges, List.filled(25, Slot.unclear), List.filled_by(25, n => Size(n)))
+}
+
+test "a halt ends in a cassette that has a low wafer" {
+  Robot.wafers = List.filled_by(3, slot => simulator.Wafer { place: :slot(slot) })
+  latch_next(one_bowed)
+  var driver = Driver.start()
+  Robot.cause(:slip, 3)
+  expect driver.pick(2) fails Fault.vacuum_lost
+
+  Robot.wafers[2].place = :slot(2)
+  latch_next(one_bowed)
+  driver.recover(:in_slot(2))
+  expect_record(driver, [:unclear, :unclear, :single], [0, 1, 2])
+}
