@@ -126,6 +126,16 @@ pub fn Layout.read_slot(self, shadows: [Shadow], slot: Int) -> Reading {
   claim if shadows.any(shadow => is_pair(self, shadow, slot)) { result.slot.is_blocked() }
   claim if shadows.any(shadow => is_across(self, shadow, slot)) { result.slot.is_blocked() }
 
+  // Each wafer that the sweep saw is counted in the slot where it belongs, and in no other.
+  claim if shadows.all(shadow => is_swept(self, shadow)) {
+    result.wafer_count == shadows.sum(shadow => share(self, shadow, slot))
+  }
+
+  // A slot is only doubled for wafers of its own, and only slanted for a slant that's in its way.
+  spec has_slant = seen.any(shadow => @is_slanted(shadow))
+  claim (result.slot is :doubled) == (result.wafer_count >= 2 and not has_slant)
+  claim if result.slot is :slanted { has_slant }
+
   near = shadows.filter(shadow => @is_in_the_way(shadow, slot))
   if near.is_empty() { return Reading { slot: :empty, wafer_count: 0 } }
   if near.size == 1 and @is_flat(near[0], slot) { return Reading { slot: :single, wafer_count: 1 } }
@@ -167,7 +177,8 @@ fn Layout.wafers_in(self, shadow: Shadow) -> Int {
   if @is_slanted(shadow) { 1 } else { (shadow.size() + @thickness / 2) / @thickness }
 }
 
-// The claims' own terms. They share nothing with the code above, so one slip can't change both.
+// The claims' own terms. They take the code's word for what's a slant and for how many wafers are
+// in a shadow. They share nothing else with it, so one slip can't change both.
 
 spec fn seat_of(layout: Layout, slot: Int) -> Int { layout.first_seat + slot * layout.pitch }
 
@@ -196,4 +207,49 @@ spec fn is_across(layout: Layout, shadow: Shadow, slot: Int) -> Bool {
   middle = 2 * seat_of(layout, slot) + layout.thickness
   2 * shadow.bottom <= middle + layout.pitch <= 2 * shadow.top
     or 2 * shadow.bottom <= middle - layout.pitch <= 2 * shadow.top
+}
+
+spec fn is_swept(layout: Layout, shadow: Shadow) -> Bool {
+  layout.sweep_start() <= shadow.bottom and shadow.top <= layout.sweep_end()
+}
+
+// How many of a shadow's wafers belong in this slot.
+spec fn share(layout: Layout, shadow: Shadow, slot: Int) -> Int {
+  belongs = if layout.is_slanted(shadow) {
+    is_lowest_blocked(layout, shadow, slot)
+  } else {
+    is_nearest(layout, shadow, slot)
+  }
+
+  if belongs { layout.wafers_in(shadow) } else { 0 }
+}
+
+spec fn is_lowest_blocked(layout: Layout, shadow: Shadow, slot: Int) -> Bool {
+  intrudes(layout, shadow, slot) and every lower in 0..slot { not intrudes(layout, shadow, lower) }
+}
+
+// No seat of the cassette is nearer to the shadow's underside, and no lower one is as near.
+spec fn is_nearest(layout: Layout, shadow: Shadow, slot: Int) -> Bool {
+  distance = (shadow.bottom - seat_of(layout, slot)).abs()
+  every other in 0..layout.slot_count {
+    to_other = (shadow.bottom - seat_of(layout, other)).abs()
+    distance < to_other or (distance == to_other and slot <= other)
+  }
+}
+
+// The shadow is as thick as one wafer, and both of its faces are less than a quarter of the pitch
+// above or below where they'd be on this slot's seat.
+spec fn is_wafer_in(layout: Layout, shadow: Shadow, slot: Int) -> Bool {
+  (shadow.top - shadow.bottom - layout.thickness).abs() <= layout.thickness_tolerance
+    and 4 * (shadow.bottom - seat_of(layout, slot)).abs() < layout.pitch
+    and 4 * (shadow.top - layout.thickness - seat_of(layout, slot)).abs() < layout.pitch
+}
+
+// However high or low a flat wafer sits, it counts once in its own slot and never in another. This
+// doesn't take the code's word for anything.
+pub proof fn counts_once(layout: Layout, shadow: Shadow, own: Int, slot: Int) {
+  require 0 <= own < layout.slot_count and 0 <= slot < layout.slot_count
+  require is_wafer_in(layout, shadow, own)
+
+  claim share(layout, shadow, slot) == if slot == own { 1 } else { 0 }
 }

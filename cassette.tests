@@ -107,3 +107,32 @@ test "no shadow that's as thick as a wafer goes uncounted" (heights: List<u16>) 
   thick = layout.shadows(Sweep { edges }).count(shadow => shadow.top - shadow.bottom >= 625)
   expect counts(edges).sum() >= thick
 }
+
+// How far a wafer can be from its seat, at any thickness that's allowed, and not be a slant.
+type Sag = Int where -2_424 <= it <= 2_424
+type SeatError = Int where -500 <= it <= 500
+type Thickness = Int where 625 <= it <= 925
+type StackSize = Int where 2 <= it <= 5
+type Load = nothing | flat(Sag, Thickness) | stack(SeatError, StackSize)
+
+test "each slot is counted as it was loaded, and is only doubled if it has a stack" (
+  loads: [Load; 4],
+) {
+  var edges = List<Height>(), loaded = List<Size>()
+  for slot, load in loads {
+    (offset, size, count): (Int, Int, Size) = match load {
+      :nothing => (0, 0, 0)
+      :flat(sag, thickness) => (sag, thickness, 1)
+      :stack(error, count) => (error, count * 775, count)
+    }
+
+    bottom = 10_000 + slot * 10_000 + offset
+    if count > 0 { edges.extend([Height(bottom), Height(bottom + size)]) }
+    loaded.push(count)
+  }
+
+  expect counts(edges) == loaded
+  for slot, contents in slots(edges) {
+    expect (contents is :doubled) == (loaded[slot] >= 2) and contents is not :slanted
+  }
+}
