@@ -5,6 +5,7 @@
 - **What does the robot do after it loses a wafer?** SPEC.md only says to mark it uncertain. The driver also stops, since the wafer could be lying in the arm's way, until a person says where it is.
 - **Where does a centered wafer go?** SPEC.md names one cassette and no other station, so it goes back to that cassette.
 - **Does the robot have any sensor for a wafer on the blade but vacuum?** The driver assumes not. So it can't notice a warped wafer, which never seals, staying on the blade, or being there when it starts.
+- **Should a stack that's off its seat still count as a slant?** A shadow that's thicker than one wafer and beyond the seat's tolerance is taken for one slanted wafer, as is any wafer that's a quarter of the pitch off its seat. So a pair that sits 0.6 mm low is recorded as one wafer in the slot below, and both slots are `slanted`.
 
 ## Rules that must always hold
 1. The arm never enters a doubled or slanted slot, or any other that the beam couldn't show to be safe.
@@ -13,10 +14,14 @@
 4. Every wafer has exactly one recorded location. It's marked uncertain if vacuum is lost in transit, and then nothing moves.
 5. The notch never pulls a wafer off center: its samples are left out of the centering fit.
 6. A wafer that's reported as centered is centered, with its notch where it was asked for, after one spin and one pass over the samples.
+7. A wafer that lies flat is recorded once, in the slot that it's in, whether it sits high or low.
+8. A slot with one wafer in it is never called doubled.
 
 ## Other rules
 - A slot is `unclear`, and blocked, if its shadow is neither a flat wafer, a stack nor a slant, or if anything is in the gap above or below it. So a stack of three blocks the slot above it too.
-- A slanted wafer blocks every slot that it's in the way of, and is recorded in the lowest. A stack has an entry for each wafer that its thickness accounts for, and a speck has none.
+- A slot is only `doubled` if two or more wafers are recorded in it. One that's blocked only by a neighbor's flat wafer or stack is `unclear`.
+- A slanted wafer blocks every slot that it's in the way of, and is recorded in the lowest.
+- Any other wafer or stack is recorded in the slot of the cassette whose seat is nearest to the underside of its shadow, or the lower slot on a tie. A stack has an entry for each wafer that its thickness accounts for, and a speck has none.
 - A sweep is refused whole if the beam is broken at either end, or its heights don't rise or are out of range.
 - A wafer that won't seal in its slot is set down again and stays certain. One that won't seal at the aligner counts as a loss of vacuum.
 - An uncertain wafer's location is the last one that was confirmed.

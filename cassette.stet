@@ -109,8 +109,8 @@ fn Layout.is_in_the_way(self, shadow: Shadow, slot: Int) -> Bool {
   shadow.top > @floor(slot) and shadow.bottom < @ceiling(slot)
 }
 
-// What the beam showed of one slot. A wafer that lies across slots is counted in the lowest of
-// them.
+// What the beam showed of one slot. A slanted wafer is counted in the lowest slot that it blocks,
+// and any other in the slot whose seat is nearest to its shadow's underside.
 pub data Reading { slot: Slot, wafer_count: Size }
   where (slot is not :empty or wafer_count == 0) and (slot is not :single or wafer_count == 1)
 
@@ -129,6 +129,9 @@ pub fn Layout.read_slot(self, shadows: [Shadow], slot: Int) -> Reading {
   // Each wafer that the sweep saw is counted in the slot where it belongs, and in no other.
   claim if shadows.all(shadow => is_swept(self, shadow)) {
     result.wafer_count == shadows.sum(shadow => share(self, shadow, slot))
+  } by {
+    only_intruders_count(self, shadows, slot)
+    if seen.size == 1 { neighbors_decide(self, seen[0], slot) }
   }
 
   // A slot is only doubled for wafers of its own, and only slanted for a slant that's in its way.
@@ -140,12 +143,36 @@ pub fn Layout.read_slot(self, shadows: [Shadow], slot: Int) -> Reading {
   if near.is_empty() { return Reading { slot: :empty, wafer_count: 0 } }
   if near.size == 1 and @is_flat(near[0], slot) { return Reading { slot: :single, wafer_count: 1 } }
 
-  wafer_count = near.sum(shadow => {
-    if slot > 0 and @is_in_the_way(shadow, slot - 1) { 0 } else { @wafers_in(shadow) }
-  })
+  wafer_count = near.sum(shadow => @wafers_for(shadow, slot))
+  prove every shadow in near { @wafers_for(shadow, slot) == share(self, shadow, slot) }
+  prove wafer_count == near.sum(shadow => share(self, shadow, slot)) by {
+    sum_same(near, shadow => @wafers_for(shadow, slot), shadow => share(self, shadow, slot))
+  }
+
+  prove near == seen
 
   if near.any(shadow => @is_slanted(shadow)) { return Reading { slot: :slanted, wafer_count } }
   Reading { slot: if wafer_count >= 2 { :doubled } else { :unclear }, wafer_count }
+}
+
+// How many of a shadow's wafers are counted in a slot that it's in the way of.
+fn Layout.wafers_for(self, shadow: Shadow, slot: Int) -> Int {
+  proved require 0 <= slot < @slot_count and intrudes(self, shadow, slot)
+  claim result == share(self, shadow, slot) by { neighbors_decide(self, shadow, slot) }
+
+  is_own = if @is_slanted(shadow) {
+    slot == 0 or not @is_in_the_way(shadow, slot - 1)
+  } else {
+    @has_nearest_seat(slot, shadow.bottom)
+  }
+
+  if is_own { @wafers_in(shadow) } else { 0 }
+}
+
+// A slot reaches halfway to each of its neighbors' seats, and a tie goes to the lower one.
+fn Layout.has_nearest_seat(self, slot: Int, height: Height) -> Bool {
+  rise = Int(height) - @seat(slot)
+  (slot == 0 or 2 * rise > -@pitch) and (slot == @slot_count - 1 or 2 * rise <= @pitch)
 }
 
 fn Shadow.size(self) -> Int { Int(@top) - @bottom }
@@ -215,6 +242,7 @@ spec fn is_swept(layout: Layout, shadow: Shadow) -> Bool {
 
 // How many of a shadow's wafers belong in this slot.
 spec fn share(layout: Layout, shadow: Shadow, slot: Int) -> Int {
+  opaque
   belongs = if layout.is_slanted(shadow) {
     is_lowest_blocked(layout, shadow, slot)
   } else {
@@ -245,11 +273,53 @@ spec fn is_wafer_in(layout: Layout, shadow: Shadow, slot: Int) -> Bool {
     and 4 * (shadow.top - layout.thickness - seat_of(layout, slot)).abs() < layout.pitch
 }
 
-// However high or low a flat wafer sits, it counts once in its own slot and never in another. This
-// doesn't take the code's word for anything.
+// Whether a flat wafer sits high or low, it's no slant, and it counts once in its own slot and
+// never in another. Here the heights alone say what a flat wafer is.
 pub proof fn counts_once(layout: Layout, shadow: Shadow, own: Int, slot: Int) {
   require 0 <= own < layout.slot_count and 0 <= slot < layout.slot_count
   require is_wafer_in(layout, shadow, own)
 
+  claim not layout.is_slanted(shadow)
   claim share(layout, shadow, slot) == if slot == own { 1 } else { 0 }
+}
+
+// A wafer is always in the way of the slot where it belongs, so the other shadows add nothing.
+proof fn only_intruders_count(layout: Layout, shadows: [Shadow], slot: Int) {
+  require 0 <= slot < layout.slot_count and shadows.all(shadow => is_swept(layout, shadow))
+
+  spec seen = shadows.filter(shadow => intrudes(layout, shadow, slot))
+  claim shadows.sum(shadow => share(layout, shadow, slot))
+    == seen.sum(shadow => share(layout, shadow, slot))
+
+  prove every shadow in shadows {
+    intrudes(layout, shadow, slot) or share(layout, shadow, slot) == 0
+  } by {
+    neighbors_decide(layout, shadow, slot)
+  }
+
+  filter_sum(
+    shadows,
+    shadow => intrudes(layout, shadow, slot),
+    shadow => share(layout, shadow, slot),
+  )
+}
+
+// The seats rise, so only a slot's two neighbors can take a shadow from it.
+proof fn neighbors_decide(layout: Layout, shadow: Shadow, slot: Int) {
+  require 0 <= slot < layout.slot_count
+
+  claim is_nearest(layout, shadow, slot) == layout.has_nearest_seat(slot, shadow.bottom)
+  claim is_lowest_blocked(layout, shadow, slot)
+    == (intrudes(layout, shadow, slot) and (slot == 0 or not intrudes(layout, shadow, slot - 1)))
+  claim if lies_flat(layout, shadow, slot) { share(layout, shadow, slot) == 1 }
+  claim if is_swept(layout, shadow) and not intrudes(layout, shadow, slot) {
+    share(layout, shadow, slot) == 0
+  }
+
+  prove seat_of(layout, slot - 1) == seat_of(layout, slot) - layout.pitch
+  prove seat_of(layout, slot + 1) == seat_of(layout, slot) + layout.pitch
+  prove every other in 0..slot { seat_of(layout, other) <= seat_of(layout, slot - 1) }
+  prove every other in slot + 1..layout.slot_count {
+    seat_of(layout, other) >= seat_of(layout, slot + 1)
+  }
 }

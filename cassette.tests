@@ -73,6 +73,11 @@ test "a flat wafer is counted in its own slot until it's far enough off to be a 
   expect counts([17_500, 18_275]) == [1, 0, 0, 0]
 }
 
+test "a pair that's beyond the seat's tolerance is taken for a slant" {
+  expect slots([19_400, 20_950]) == [:slanted, :slanted, :empty, :empty]
+  expect counts([19_400, 20_950]) == [1, 0, 0, 0]
+}
+
 test "a speck blocks the slots that it's in the way of, but isn't a wafer" {
   expect slots([25_000, 25_040]) == [:empty, :unclear, :unclear, :empty]
   expect counts([25_000, 25_040]) == [0, 0, 0, 0]
