@@ -144,7 +144,6 @@ pub fn Layout.read_slot(self, shadows: [Shadow], slot: Int) -> Reading {
   if near.size == 1 and @is_flat(near[0], slot) { return Reading { slot: :single, wafer_count: 1 } }
 
   wafer_count = near.sum(shadow => @wafers_for(shadow, slot))
-  prove every shadow in near { @wafers_for(shadow, slot) == share(self, shadow, slot) }
   prove wafer_count == near.sum(shadow => share(self, shadow, slot)) by {
     sum_same(near, shadow => @wafers_for(shadow, slot), shadow => share(self, shadow, slot))
   }
@@ -296,12 +295,6 @@ proof fn only_intruders_count(layout: Layout, shadows: [Shadow], slot: Int) {
   } by {
     neighbors_decide(layout, shadow, slot)
   }
-
-  filter_sum(
-    shadows,
-    shadow => intrudes(layout, shadow, slot),
-    shadow => share(layout, shadow, slot),
-  )
 }
 
 // The seats rise, so only a slot's two neighbors can take a shadow from it.
@@ -318,8 +311,4 @@ proof fn neighbors_decide(layout: Layout, shadow: Shadow, slot: Int) {
 
   prove seat_of(layout, slot - 1) == seat_of(layout, slot) - layout.pitch
   prove seat_of(layout, slot + 1) == seat_of(layout, slot) + layout.pitch
-  prove every other in 0..slot { seat_of(layout, other) <= seat_of(layout, slot - 1) }
-  prove every other in slot + 1..layout.slot_count {
-    seat_of(layout, other) >= seat_of(layout, slot + 1)
-  }
 }
