@@ -65,14 +65,36 @@ test "a move that would break a wafer panics" {
     [:reach(:slot(0), :over, Offset {})],
     [fetch, :lift, :retract],
     [fetch, fetch],
+    [:reach(:slot(25), :under, Offset {})],
+    [:lift],
+    [:lower],
+    [:reach(:aligner, :under, Offset {}), :turn(0)],
   )
 
-  tasks.isolated(() => obey_all(commands[..commands.size - 1]))
-  sim.allow_panics(1)
-  expect tasks.isolated(() => obey_all(commands)) fails tasks.StopReport { .. }
+  expect_only_last_panics(loaded(), commands)
 }
 
-fn obey_all(commands: [Command]) {
-  var simulator = loaded()
+fn expect_only_last_panics(simulator: Simulator, commands: [Command]) {
+  tasks.isolated(() => obey_all(simulator, commands[..commands.size - 1]))
+  sim.allow_panics(1)
+  expect tasks.isolated(() => obey_all(simulator, commands)) fails tasks.StopReport { .. }
+}
+
+fn obey_all(take simulator: Simulator, commands: [Command]) {
   for command in commands { simulator.obey(command) }
+}
+
+test "moving a wafer against its vacuum, or without it, panics" {
+  at_aligner: Command = :reach(:aligner, :under, Offset {})
+  (place, vacuum, commands) = each<(Place, Vacuum, List<Command>)>(
+    (:chuck, :off, [:spin(1_440)]),
+    (:chuck, :sealed, [:release(:chuck), :turn(0)]),
+    (:chuck, :sealed, [at_aligner, :lift]),
+    (:blade, :sealed, [:reach(:aligner, :over, Offset {}), :lower]),
+    (:blade, :sealed, [at_aligner]),
+  )
+
+  var simulator = Simulator.new([Wafer { place }])
+  simulator.vacuums[Int(if place is :chuck { Holder.chuck } else { :blade })] = vacuum
+  expect_only_last_panics(simulator, commands)
 }

@@ -7,6 +7,7 @@ pub module
 
 import ./cassette { BadSweep, Layout, Slot }
 import ./centering { Angle, Correction, Flaw, Offset, Shape }
+import ./interlocks { is_bare, is_cleared, is_parked, is_safe }
 import ./ledger { Ledger, Location, Wafer, only_changed }
 import ./moves
 import ./profile { SampleCount }
@@ -85,6 +86,12 @@ pub unique type Driver { pub readonly setup: Setup, pub readonly ledger: Ledger 
     }
   }
 
+  // No step of a move comes before it's safe. `center_all` only moves by way of the other methods.
+  claim every pub method except [center_all] {
+    before Robot.run(command) { is_safe(command) }
+  }
+  claim every pub method except [center_all] { @is_halted() or is_parked() }
+
   // The map stays as it was swept, and no wafer is added to the record or dropped from it.
   claim every pub method { @ledger.mapped == old @ledger.mapped }
   claim every pub method { @ledger.wafers.size == old @ledger.wafers.size }
@@ -112,9 +119,9 @@ pub unique type Driver { pub readonly setup: Setup, pub readonly ledger: Ledger 
 
 // Maps the cassette. Start a new Driver whenever someone has had a hand in it.
 pub fn Driver.start(setup: Setup = Setup {}) -> Driver fails BadSweep | Fault uses Robot {
-  claim before Robot.run(command) { command is :retract }
+  claim before Robot.run(command) { command is :retract and is_bare(:blade) }
   claim before Robot.sweep(from, to) {
-    from == setup.layout.sweep_start() and to == setup.layout.sweep_end()
+    is_cleared() and from == setup.layout.sweep_start() and to == setup.layout.sweep_end()
   }
 
   // The record starts as just what the sweep showed.
@@ -284,6 +291,7 @@ inline fn take_from_aligner(edit ledger: Ledger, number: Size, shift: Offset) {
 
 // Centers each wafer that's alone and flat in its slot, and puts it back there.
 pub fn Driver.center_all(edit self, notch: Angle) -> Report fails Refusal | Interrupted uses Robot {
+  claim never uses Robot except [Driver.pick, Driver.center, Driver.place]
   claim (fails Refusal(_)) == ((old self).is_halted() or not is_vacant(old @ledger, :arm))
   claim if fails Interrupted(_) { @is_halted() } else { @ledger.wafers == old @ledger.wafers }
   claim if succeeds { result.slots == (old @ledger).slots() }
@@ -332,7 +340,8 @@ pub type Found = in_slot(Int) | removed
 // Ends a halt, once a person has taken the uncertain wafer off the robot. It sweeps the cassette
 // again, and only takes their word if every slot then agrees with the record.
 pub fn Driver.recover(edit self, found: Found) fails Refusal | Fault | BadSweep uses Robot {
-  claim before Robot.run(command) { command is :retract }
+  claim before Robot.run(command) { command is :retract and is_bare(:blade) }
+  claim before Robot.sweep(_, _) { is_cleared() }
   claim if fails { @ledger.wafers == old @ledger.wafers }
   claim if succeeds {
     Robot.sweep called
