@@ -177,8 +177,16 @@ pub fn Driver.pick(edit self, slot: Int) -> Size fails Refusal | Fault uses Robo
       and @ledger.wafers[result] == Wafer { location: :arm }
   }
 
+  claim if succeeds {
+    commands() == [:reach(:slot(slot), :under, Offset {}), :lift, :retract]
+  }
+
+  claim (fails Refusal.no_grip) == (Robot.grip(:blade) returned :open and not fails Fault(_))
   claim if fails Refusal(_) { @ledger.wafers == old @ledger.wafers }
-  claim if fails Fault(_) { is_marked(old @ledger, @ledger, :slot(slot)) }
+  claim if fails Fault(_) {
+    last_seen: Location = if Robot.grip(:blade) returned :held { :arm } else { :slot(slot) }
+    is_marked(old @ledger, @ledger, :slot(slot), last_seen)
+  }
 
   if @is_halted() { fail Refusal.halted }
   from = @usable_slot(slot)
@@ -220,11 +228,18 @@ pub fn Driver.place(edit self, slot: Int) fails Refusal | Fault uses Robot {
       and @ledger.wafers[number] == Wafer { location: :slot(slot) }
   }
 
+  claim if succeeds {
+    commands() == [:reach(:slot(slot), :over, Offset {}), :release(:blade), :lower, :retract]
+  }
+
   claim if fails Refusal(_) {
     @ledger.wafers == old @ledger.wafers and Robot.run never called
   }
 
-  claim if fails Fault(_) { is_marked(old @ledger, @ledger, :arm) }
+  claim if fails Fault(_) {
+    last_seen: Location = if Robot.grip(:blade) returned :open { :slot(slot) } else { :arm }
+    is_marked(old @ledger, @ledger, :arm, last_seen)
+  }
 
   if @is_halted() { fail Refusal.halted }
   to = @usable_slot(slot)
@@ -258,8 +273,17 @@ pub fn Driver.center(edit self, notch: Angle) -> Correction fails Refusal | Faul
       and Robot.run(:reach(:aligner, :under, result.shift)) returned :done
   }
 
+  // The wafer is turned once, and a flawed one is neither turned nor shifted.
+  spec spin = spin_commands((old @setup).samples_per_turn)
+  claim if succeeds {
+    commands() == spin + [:turn(result.turn)] + fetch_commands(result.shift)
+  }
+
+  claim if fails Flaw(_) { commands() == spin + fetch_commands(Offset {}) }
+
   claim if fails Fault(_) {
-    is_marked(old @ledger, @ledger, :arm)
+    is_off_arm = Robot.grip(:blade) returned :open and not Robot.grip(:blade) returned :held
+    is_marked(old @ledger, @ledger, :arm, if is_off_arm { :aligner } else { :arm })
   } else {
     @ledger.wafers == old @ledger.wafers
   }
@@ -380,9 +404,20 @@ spec fn is_vacant(ledger: Ledger, location: Location) -> Bool {
   every wafer in ledger.wafers { wafer.location != location }
 }
 
-// The wafer that was at this location is now uncertain, and no other wafer's entry has changed.
-spec fn is_marked(before: Ledger, after: Ledger, location: Location) -> Bool {
-  before.wafer_at(location) is some(number)
+// The wafer that was at `from` is now uncertain, and no other wafer's entry has changed.
+spec fn is_marked(before: Ledger, after: Ledger, from: Location, last_seen: Location) -> Bool {
+  before.wafer_at(from) is some(number)
     and only_changed(before.wafers, after.wafers, number)
-    and after.wafers[number].is_uncertain
+    and after.wafers[number] == Wafer { location: last_seen, is_uncertain: true }
+}
+
+// What the robot has been told to do in this call, in order.
+spec fn commands() -> [Command] { Robot.run.calls.map(call => call.args.command) }
+
+spec fn spin_commands(count: SampleCount) -> [Command] {
+  [:reach(:aligner, :over, Offset {}), :release(:blade), :lower, :retract, :spin(count)]
+}
+
+spec fn fetch_commands(shift: Offset) -> [Command] {
+  [:reach(:aligner, :under, shift), :release(:chuck), :lift, :retract]
 }

@@ -160,6 +160,25 @@ test "a chuck that won't seal halts the robot" {
   expect driver.ledger.wafers[0] == Wafer { location: :aligner, is_uncertain: true }
 }
 
+// A robot whose blade never seals.
+type CrackedBlade {}
+
+CrackedBlade is Robot {
+  forward run, sweep, check_vacuum, read_edge
+
+  fn grip(self, holder: robot.Holder) -> Robot.grip {
+    if holder is :blade { :open } else { Robot.grip(holder) }
+  }
+}
+
+test "a wafer that won't seal on the blade isn't carried out of the aligner" {
+  var driver = Driver.start()
+  _ = driver.pick(0)
+  with Robot = CrackedBlade {} { expect driver.center(0) fails Fault.vacuum_lost }
+  expect driver.ledger.wafers[0] == Wafer { location: :aligner, is_uncertain: true }
+  expect Robot.run.calls.last()?.args.command == :lift
+}
+
 test "a spin with the wrong number of samples isn't fitted" {
   var driver = Driver.start()
   _ = driver.pick(0)
