@@ -267,7 +267,7 @@ pub fn Driver.center(edit self, notch: Angle) -> Correction fails Refusal | Faul
   }
 
   claim Robot.run.calls.count(call => call.args.command is :spin(_)) <= 1
-  claim if succeeds { (result.fit.notch + result.turn) % 360_000 == notch }
+  claim if succeeds { has_notch_at(result, notch) }
   claim if succeeds {
     Robot.run(:turn(result.turn)) returned :done
       and Robot.run(:reach(:aligner, :under, result.shift)) returned :done
@@ -320,8 +320,20 @@ pub fn Driver.center_all(edit self, notch: Angle) -> Report fails Refusal | Inte
   claim if fails Interrupted(_) { @is_halted() } else { @ledger.wafers == old @ledger.wafers }
   claim if succeeds { result.slots == (old @ledger).slots() }
   claim if succeeds {
-    result.placements.map(placement => Int(placement.slot))
-      == range_list(0, result.slots.size).filter(slot => result.slots[slot] is :single)
+    slots_of(result.placements) == singles_below(result.slots, result.slots.size)
+  }
+
+  claim if fails Interrupted(stopped) {
+    slots = (old @ledger).slots()
+    slots_of(stopped.placements).is_prefix_of(singles_below(slots, slots.size))
+  }
+
+  // Each placement says what was done to its own slot's wafer, and none that was finished is lost.
+  claim if succeeds { is_true_account(old @ledger, notch, result.placements) }
+  claim if fails Interrupted(stopped) { is_true_account(old @ledger, notch, stopped.placements) }
+  claim if succeeds { Driver.center_in_place.calls.size == result.placements.size }
+  claim if fails Interrupted(stopped) {
+    Driver.center_in_place.calls.size == stopped.placements.size + 1
   }
 
   if @is_halted() { fail Refusal.halted }
@@ -331,10 +343,14 @@ pub fn Driver.center_all(edit self, notch: Angle) -> Report fails Refusal | Inte
   var placements = List<Placement>()
   for slot, contents in slots {
     invariant @ledger.mapped == old @ledger.mapped and @ledger.wafers == old @ledger.wafers
+    invariant slots_of(placements) == singles_below(slots, slot)
+    invariant is_true_account(old @ledger, notch, placements)
+    invariant Driver.center_in_place.calls.size == placements.size
 
     if contents is not :single { continue }
     wafer = @ledger.wafer_at(:slot(slot)) else panic("a single slot has a wafer")
     outcome = @center_in_place(slot, notch) catch Fault(fault) {
+      proof singles_below_come_first(slots, slot)
       fail Interrupted { fault, placements }
     }
 
@@ -351,6 +367,18 @@ fn Driver.center_in_place(edit self, slot: Size, notch: Angle) -> Outcome {
   claim never fails Refusal(_)
   claim @ledger.mapped == old @ledger.mapped
   claim if fails { @is_halted() } else { @ledger.wafers == old @ledger.wafers }
+
+  // The outcome is that of this slot's wafer, which goes to the aligner once if it seals.
+  claim before Driver.pick(_, from) { from == slot }
+  claim before Driver.center(_, wanted) { wanted == notch }
+  claim Driver.center.calls.size <= 1
+  claim if succeeds {
+    match result {
+      :centered(correction) => Driver.center returned correction and has_notch_at(correction, notch)
+      :flawed(flaw) => any Driver.center(_, _) failed Flaw(found) { found == flaw }
+      :no_grip => Driver.pick failed Refusal.no_grip and Driver.center never called
+    }
+  }
 
   _ = @pick(slot) catch Refusal.no_grip { return :no_grip }
   outcome = Outcome.centered(@center(notch)) catch Flaw(flaw) { Outcome.flawed(flaw) }
@@ -409,6 +437,37 @@ spec fn is_marked(before: Ledger, after: Ledger, from: Location, last_seen: Loca
   before.wafer_at(from) is some(number)
     and only_changed(before.wafers, after.wafers, number)
     and after.wafers[number] == Wafer { location: last_seen, is_uncertain: true }
+}
+
+spec fn has_notch_at(correction: Correction, notch: Angle) -> Bool {
+  (correction.fit.notch + correction.turn) % 360_000 == notch
+}
+
+spec fn slots_of(placements: [Placement]) -> [Int] { placements.map(one => Int(one.slot)) }
+
+spec fn singles_below(slots: [Slot], end: Int) -> [Int] {
+  range_list(0, end).filter(slot => slots.get(slot) == :single)
+}
+
+proof fn singles_below_come_first(slots: [Slot], end: Int) {
+  require 0 <= end <= slots.size
+
+  claim singles_below(slots, end).is_prefix_of(singles_below(slots, slots.size))
+
+  prove range_list(0, slots.size) == range_list(0, end) + range_list(end, slots.size)
+
+  filter_join(range_list(0, end), range_list(end, slots.size), slot => slots.get(slot) == :single)
+}
+
+// Each placement names the wafer that the ledger has in its slot, and has that slot's outcome.
+spec fn is_true_account(ledger: Ledger, notch: Angle, placements: [Placement]) -> Bool {
+  every placement in placements {
+    ledger.wafers.get(placement.wafer) == Wafer { location: :slot(placement.slot) }
+      and (if placement.outcome is :centered(correction) { has_notch_at(correction, notch) })
+      and any Driver.center_in_place(_, slot, wanted) returned outcome {
+        slot == placement.slot and wanted == notch and outcome == placement.outcome
+      }
+  }
 }
 
 // What the robot has been told to do in this call, in order.
