@@ -5,7 +5,7 @@
 
 pub module
 
-import ./cassette { BadSweep, Layout, Slot }
+import ./cassette { BadSweep, Layout, Shadow, Slot }
 import ./centering { Angle, Correction, Flaw, Offset, Shape }
 import ./interlocks { is_bare, is_cleared, is_parked, is_safe }
 import ./ledger { Ledger, Location, Wafer, only_changed }
@@ -92,8 +92,10 @@ pub unique type Driver { pub readonly setup: Setup, pub readonly ledger: Ledger 
   }
   claim every pub method except [center_all] { @is_halted() or is_parked() }
 
-  // The map stays as it was swept, and no wafer is added to the record or dropped from it.
-  claim every pub method { @ledger.mapped == old @ledger.mapped }
+  // The setup and the map stay as they began, and no wafer is added to the record or dropped.
+  claim every pub method {
+    @setup == old @setup and @ledger.mapped == old @ledger.mapped
+  }
   claim every pub method { @ledger.wafers.size == old @ledger.wafers.size }
 
   // Losing vacuum leaves a wafer uncertain, and then nothing moves, in this call or a later one.
@@ -342,6 +344,7 @@ pub fn Driver.center_all(edit self, notch: Angle) -> Report fails Refusal | Inte
   slots = @ledger.slots()
   var placements = List<Placement>()
   for slot, contents in slots {
+    invariant @setup == old @setup
     invariant @ledger.mapped == old @ledger.mapped and @ledger.wafers == old @ledger.wafers
     invariant slots_of(placements) == singles_below(slots, slot)
     invariant is_true_account(old @ledger, notch, placements)
@@ -365,7 +368,7 @@ fn Driver.center_in_place(edit self, slot: Size, notch: Angle) -> Outcome {
   proved require slot < @ledger.slot_count() and @ledger.slot(slot) is :single
 
   claim never fails Refusal(_)
-  claim @ledger.mapped == old @ledger.mapped
+  claim @setup == old @setup and @ledger.mapped == old @ledger.mapped
   claim if fails { @is_halted() } else { @ledger.wafers == old @ledger.wafers }
 
   // The outcome is that of this slot's wafer, which goes to the aligner once if it seals.
@@ -393,17 +396,34 @@ pub type Found = in_slot(Int) | removed
 // again, and only takes their word if every slot then agrees with the record.
 pub fn Driver.recover(edit self, found: Found) fails Refusal | Fault | BadSweep uses Robot {
   claim before Robot.run(command) { command is :retract and is_bare(:blade) }
-  claim before Robot.sweep(_, _) { is_cleared() }
+  claim before Robot.sweep(from, to) {
+    layout = (old @setup).layout
+    is_cleared() and from == layout.sweep_start() and to == layout.sweep_end()
+  }
+
   claim if fails { @ledger.wafers == old @ledger.wafers }
   claim if succeeds {
-    Robot.sweep called
-      and not @is_halted()
-      and (old @ledger).uncertain_wafer() is some(number)
-      and only_changed(old @ledger.wafers, @ledger.wafers, number)
-      and match found {
-        :in_slot(slot) => @ledger.wafers[number].location is :slot(at) and at == slot
-        :removed => @ledger.wafers[number].location is :removed
-      }
+    not @is_halted() and is_put_right(old @ledger, @ledger, found)
+  }
+
+  // The halt only ends if the new sweep shows just what the record then says.
+  claim if succeeds {
+    last Robot.sweep returned :swept(sweep)
+      and @setup.layout.shadows(sweep) returns shadows
+      and agrees(@ledger, @setup.layout, shadows)
+  }
+
+  // It's only refused for a reason that's true.
+  claim if fails Refusal(reason) {
+    match reason {
+      :not_halted => not @is_halted()
+      :cassette_changed => last Robot.sweep returned :swept(sweep)
+        and @setup.layout.shadows(sweep) returns shadows
+        and every told: Ledger {
+          not (is_put_right(@ledger, told, found) and agrees(told, @setup.layout, shadows))
+        }
+      else => found is :in_slot(slot) and not is_free_for_the_lost_wafer(@ledger, slot)
+    }
   }
 
   number = @ledger.uncertain_wafer() else fail Refusal.not_halted
@@ -437,6 +457,32 @@ spec fn is_marked(before: Ledger, after: Ledger, from: Location, last_seen: Loca
   before.wafer_at(from) is some(number)
     and only_changed(before.wafers, after.wafers, number)
     and after.wafers[number] == Wafer { location: last_seen, is_uncertain: true }
+}
+
+// The uncertain wafer is now where the person said, and nothing else in the record has changed.
+spec fn is_put_right(before: Ledger, after: Ledger, found: Found) -> Bool {
+  before.uncertain_wafer() is some(number)
+    and after.mapped == before.mapped
+    and only_changed(before.wafers, after.wafers, number)
+    and not after.wafers[number].is_uncertain
+    and match found {
+      :in_slot(slot) => after.wafers[number].location is :slot(at) and at == slot
+      :removed => after.wafers[number].location is :removed
+    }
+}
+
+spec fn is_free_for_the_lost_wafer(ledger: Ledger, slot: Int) -> Bool {
+  0 <= slot < ledger.slot_count()
+    and not ledger.mapped[slot].is_blocked()
+    and every wafer in ledger.wafers { wafer.is_uncertain or wafer.location != :slot(slot) }
+}
+
+// The record has each slot as the beam showed it, with as many wafers.
+spec fn agrees(ledger: Ledger, layout: Layout, shadows: [Shadow]) -> Bool {
+  ledger.slot_count() == layout.slot_count and every slot in 0..layout.slot_count {
+    reading = layout.read_slot(shadows, slot)
+    ledger.slot(slot) == reading.slot and ledger.count_at(:slot(slot)) == reading.wafer_count
+  }
 }
 
 spec fn has_notch_at(correction: Correction, notch: Angle) -> Bool {

@@ -259,6 +259,15 @@ test "a halt doesn't end on a word that the sensors contradict" {
   expect driver.ledger.wafers[0] == Wafer { location: :arm, is_uncertain: true }
 }
 
+test "a halt doesn't end if the wafer was put on a pair, where only the count gives it away" {
+  var driver = Driver.start()
+  Robot.cause(:slip, 3)
+  expect driver.pick(0) fails Fault.vacuum_lost
+
+  Robot.wafers[0].place = :slot(2)
+  expect driver.recover(:removed) fails Refusal.cassette_changed
+}
+
 fn latch_next(edges: [cassette.Height]) {
   Robot.sweep.answer_next(:swept(cassette.Sweep { edges }))
 }
