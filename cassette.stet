@@ -135,9 +135,9 @@ pub fn Layout.read_slot(self, shadows: [Shadow], slot: Int) -> Reading {
   }
 
   // A slot is only doubled for wafers of its own, and only slanted for a slant that's in its way.
-  spec has_slant = seen.any(shadow => @is_slanted(shadow))
+  spec has_slant = seen.any(shadow => is_slant(self, shadow))
   claim (result.slot is :doubled) == (result.wafer_count >= 2 and not has_slant)
-  claim if result.slot is :slanted { has_slant }
+  claim (result.slot is :slanted) == has_slant
 
   near = shadows.filter(shadow => @is_in_the_way(shadow, slot))
   if near.is_empty() { return Reading { slot: :empty, wafer_count: 0 } }
@@ -184,17 +184,29 @@ fn Layout.is_flat(self, shadow: Shadow, slot: Int) -> Bool {
 // A wafer with its sides in different slots casts a shadow that's between seats, or too thick, or
 // both. A stack is too thick as well, but it starts at a seat.
 fn Layout.is_slanted(self, shadow: Shadow) -> Bool {
+  claim result == is_slant(self, shadow)
+
   if shadow.size() < @thickness - @thickness_tolerance { return false }
+
+  // Where the seats are close together, even a seated pair can reach a quarter of the way up.
+  is_seated = @distance_to_a_seat(shadow.bottom) <= @seat_tolerance
+  if is_seated and shadow.size() <= 2 * (@thickness + @thickness_tolerance) { return false }
 
   underside_at_middle = Int(shadow.bottom) + (shadow.size() - @thickness) / 2
   is_thick = shadow.size() > @thickness + @thickness_tolerance
   @distance_to_a_seat(underside_at_middle) * 4 >= @pitch
-    or (is_thick and @distance_to_a_seat(shadow.bottom) > @seat_tolerance)
+    or (is_thick and not is_seated)
     or shadow.size() >= @pitch
 }
 
 fn Layout.distance_to_a_seat(self, height: Int) -> Int {
+  claim every slot: Int { result <= (height - seat_of(self, slot)).abs() }
+  claim any slot: Int { result == (height - seat_of(self, slot)).abs() }
+
   above = (height - @first_seat).floor_mod(@pitch)
+  spec below = (height - @first_seat).floor_div(@pitch)
+  prove height - seat_of(self, below) == above
+  prove seat_of(self, below + 1) - height == @pitch - above
   min(above, @pitch - above)
 }
 
@@ -203,8 +215,8 @@ fn Layout.wafers_in(self, shadow: Shadow) -> Int {
   if @is_slanted(shadow) { 1 } else { (shadow.size() + @thickness / 2) / @thickness }
 }
 
-// The claims' own terms. They take the code's word for what's a slant and for how many wafers are
-// in a shadow. They share nothing else with it, so one slip can't change both.
+// The claims' own terms. They take the code's word for how many wafers are in a shadow. They share
+// nothing else with it, so one slip can't change both.
 
 spec fn seat_of(layout: Layout, slot: Int) -> Int { layout.first_seat + slot * layout.pitch }
 
@@ -235,6 +247,37 @@ spec fn is_across(layout: Layout, shadow: Shadow, slot: Int) -> Bool {
     or 2 * shadow.bottom <= middle - layout.pitch <= 2 * shadow.top
 }
 
+// A shadow is a slant if it could hide a wafer, can't be one or two on a seat, and is out of place
+// or too thick. The seats are taken to go on past both ends of the cassette.
+spec fn is_slant(layout: Layout, shadow: Shadow) -> Bool {
+  size = shadow.top - shadow.bottom
+  thickest = layout.thickness + layout.thickness_tolerance
+  is_seated = any slot: Int {
+    (shadow.bottom - seat_of(layout, slot)).abs() <= layout.seat_tolerance
+  }
+
+  is_between_seats = every slot: Int {
+    4 * (shadow.bottom + (size - layout.thickness) / 2 - seat_of(layout, slot)).abs()
+      >= layout.pitch
+  }
+
+  size >= layout.thickness - layout.thickness_tolerance
+    and if is_seated {
+      size > 2 * thickest and (is_between_seats or size >= layout.pitch)
+    } else {
+      size > thickest or is_between_seats
+    }
+}
+
+// The shadow could hide a wafer that has one side in this slot and one in the slot above. It covers
+// that wafer's middle, and its own middle is within half a thickness of it.
+spec fn is_cross_slotted(layout: Layout, shadow: Shadow, lower: Int) -> Bool {
+  middle = 2 * seat_of(layout, lower) + layout.thickness + layout.pitch
+  shadow.top - shadow.bottom >= layout.thickness - layout.thickness_tolerance
+    and 2 * shadow.bottom <= middle <= 2 * shadow.top
+    and (shadow.bottom + shadow.top - middle).abs() <= layout.thickness
+}
+
 spec fn is_swept(layout: Layout, shadow: Shadow) -> Bool {
   layout.sweep_start() <= shadow.bottom and shadow.top <= layout.sweep_end()
 }
@@ -242,7 +285,7 @@ spec fn is_swept(layout: Layout, shadow: Shadow) -> Bool {
 // How many of a shadow's wafers belong in this slot.
 spec fn share(layout: Layout, shadow: Shadow, slot: Int) -> Int {
   opaque
-  belongs = if layout.is_slanted(shadow) {
+  belongs = if is_slant(layout, shadow) {
     is_lowest_blocked(layout, shadow, slot)
   } else {
     is_nearest(layout, shadow, slot)
@@ -278,8 +321,17 @@ pub proof fn counts_once(layout: Layout, shadow: Shadow, own: Int, slot: Int) {
   require 0 <= own < layout.slot_count and 0 <= slot < layout.slot_count
   require is_wafer_in(layout, shadow, own)
 
-  claim not layout.is_slanted(shadow)
+  claim not is_slant(layout, shadow)
   claim share(layout, shadow, slot) == if slot == own { 1 } else { 0 }
+}
+
+// However much of a cross-slotted wafer the beam crosses, it's a slant in the way of both its
+// slots.
+pub proof fn cross_slotted_is_slant(layout: Layout, shadow: Shadow, lower: Int) {
+  require is_cross_slotted(layout, shadow, lower)
+
+  claim is_slant(layout, shadow)
+  claim intrudes(layout, shadow, lower) and intrudes(layout, shadow, lower + 1)
 }
 
 // A wafer is always in the way of the slot where it belongs, so the other shadows add nothing.

@@ -141,3 +141,14 @@ test "each slot is counted as it was loaded, and is only doubled if it has a sta
     expect (contents is :doubled) == (loaded[slot] >= 2) and contents is not :slanted
   }
 }
+
+// Reads a stack of this thickness, in a cassette that has nothing else.
+fn read_stack(other: Layout, slot: Int, rise: Int, size: Int) -> Reading {
+  bottom = Int(other.first_seat) + slot * other.pitch + rise
+  other.read_slot([Shadow { bottom: Height(bottom), top: Height(bottom + size) }], slot)
+}
+
+test "a pair at the top of a wide seat tolerance isn't taken for a slant" {
+  close = Layout { pitch: 4_760, thickness: 525, seat_tolerance: 900, thickness_tolerance: 100 }
+  expect read_stack(close, 1, 900, 1_250) == Reading { slot: :doubled, wafer_count: 2 }
+}
