@@ -139,6 +139,16 @@ pub fn Layout.read_slot(self, shadows: [Shadow], slot: Int) -> Reading {
   claim (result.slot is :doubled) == (result.wafer_count >= 2 and not has_slant)
   claim (result.slot is :slanted) == has_slant
 
+  // A seated pair is doubled, unless a slant is there too. By itself it's recorded as two wafers,
+  // if the tolerance tells it from three.
+  claim if shadows.any(shadow => is_seated_pair(self, shadow, slot)) {
+    result.wafer_count >= 2 and (result.slot is :doubled or has_slant)
+  }
+
+  claim if seen.size == 1 and is_seated_pair(self, seen[0], slot) {
+    result.slot is :doubled and (result.wafer_count == 2 or could_be(self, seen[0], 3))
+  }
+
   near = shadows.filter(shadow => @is_in_the_way(shadow, slot))
   if near.is_empty() { return Reading { slot: :empty, wafer_count: 0 } }
   if near.size == 1 and @is_flat(near[0], slot) { return Reading { slot: :single, wafer_count: 1 } }
@@ -149,6 +159,10 @@ pub fn Layout.read_slot(self, shadows: [Shadow], slot: Int) -> Reading {
   }
 
   prove near == seen
+  proof pair_adds_two(self, seen, slot)
+  prove every shadow in shadows {
+    if is_seated_pair(self, shadow, slot) { seen.has(shadow) }
+  }
 
   if near.any(shadow => @is_slanted(shadow)) { return Reading { slot: :slanted, wafer_count } }
   Reading { slot: if wafer_count >= 2 { :doubled } else { :unclear }, wafer_count }
@@ -212,11 +226,20 @@ fn Layout.distance_to_a_seat(self, height: Int) -> Int {
 
 // A speck that's under half as thick as a wafer counts as none.
 fn Layout.wafers_in(self, shadow: Shadow) -> Int {
-  if @is_slanted(shadow) { 1 } else { (shadow.size() + @thickness / 2) / @thickness }
+  claim if is_slant(self, shadow) { result == 1 } else { is_best_count(self, shadow, result) }
+
+  if @is_slanted(shadow) { return 1 }
+  nearest = (shadow.size() + @thickness / 2) / @thickness
+
+  // The tolerances add up, so a stack of thin wafers can be nearer in size to one with a wafer
+  // fewer.
+  is_thin_stack = shadow.size() > nearest * (@thickness + @thickness_tolerance)
+    and shadow.size() >= (nearest + 1) * (@thickness - @thickness_tolerance)
+  if is_thin_stack { nearest + 1 } else { nearest }
 }
 
-// The claims' own terms. They take the code's word for how many wafers are in a shadow. They share
-// nothing else with it, so one slip can't change both.
+// The claims' own terms. They only take from the code what its own claims pin down, so one slip
+// can't change both.
 
 spec fn seat_of(layout: Layout, slot: Int) -> Int { layout.first_seat + slot * layout.pitch }
 
@@ -237,6 +260,33 @@ spec fn lies_flat(layout: Layout, shadow: Shadow, slot: Int) -> Bool {
 spec fn is_pair(layout: Layout, shadow: Shadow, slot: Int) -> Bool {
   -layout.seat_tolerance <= shadow.bottom - seat_of(layout, slot) <= layout.seat_tolerance
     and shadow.top - shadow.bottom >= 2 * (layout.thickness - layout.thickness_tolerance)
+}
+
+// That many wafers, each within its tolerance, could make a stack as thick as the shadow.
+spec fn could_be(layout: Layout, shadow: Shadow, count: Int) -> Bool {
+  count * (layout.thickness - layout.thickness_tolerance)
+    <= shadow.top - shadow.bottom
+    <= count * (layout.thickness + layout.thickness_tolerance)
+}
+
+// Of the counts that could be, or of all counts if none could, this one is the nearest to the
+// shadow's thickness, or the greater on a tie.
+spec fn is_best_count(layout: Layout, shadow: Shadow, count: Int) -> Bool {
+  size = shadow.top - shadow.bottom
+  every other: Int {
+    miss = (size - count * layout.thickness).abs()
+    other_miss = (size - other * layout.thickness).abs()
+    if could_be(layout, shadow, count) == could_be(layout, shadow, other) {
+      miss < other_miss or (miss == other_miss and count >= other)
+    } else {
+      could_be(layout, shadow, count)
+    }
+  }
+}
+
+// The shadow is on this slot's seat, and as thick as two wafers.
+spec fn is_seated_pair(layout: Layout, shadow: Shadow, slot: Int) -> Bool {
+  is_pair(layout, shadow, slot) and could_be(layout, shadow, 2)
 }
 
 // The shadow covers the middle of a wafer that has one side in this slot and one in the next, above
@@ -325,6 +375,20 @@ pub proof fn counts_once(layout: Layout, shadow: Shadow, own: Int, slot: Int) {
   claim share(layout, shadow, slot) == if slot == own { 1 } else { 0 }
 }
 
+// A seated pair is no slant, and counts in its own slot and never in another.
+pub proof fn pair_counts_twice(layout: Layout, shadow: Shadow, own: Int, slot: Int) {
+  require 0 <= own < layout.slot_count and 0 <= slot < layout.slot_count
+  require is_seated_pair(layout, shadow, own)
+
+  spec count = share(layout, shadow, slot)
+  claim not is_slant(layout, shadow)
+  claim if slot == own {
+    count == 2 or (count == 3 and could_be(layout, shadow, 3))
+  } else {
+    count == 0
+  }
+}
+
 // However much of a cross-slotted wafer the beam crosses, it's a slant in the way of both its
 // slots.
 pub proof fn cross_slotted_is_slant(layout: Layout, shadow: Shadow, lower: Int) {
@@ -332,6 +396,31 @@ pub proof fn cross_slotted_is_slant(layout: Layout, shadow: Shadow, lower: Int) 
 
   claim is_slant(layout, shadow)
   claim intrudes(layout, shadow, lower) and intrudes(layout, shadow, lower + 1)
+}
+
+// No share is negative, so a pair's wafers are counted whatever else is there.
+proof fn pair_adds_two(layout: Layout, shadows: [Shadow], slot: Int) {
+  require 0 <= slot < layout.slot_count
+
+  spec total = shadows.sum(shadow => share(layout, shadow, slot))
+  claim every shadow in shadows {
+    if is_seated_pair(layout, shadow, slot) { total >= 2 }
+  }
+
+  claim if shadows.size == 1 and is_seated_pair(layout, shadows[0], slot) {
+    total == 2 or could_be(layout, shadows[0], 3)
+  }
+
+  prove every shadow in shadows { share(layout, shadow, slot) >= 0 }
+  prove every shadow in shadows {
+    if is_seated_pair(layout, shadow, slot) { share(layout, shadow, slot) >= 2 }
+  } by {
+    if is_seated_pair(layout, shadow, slot) { pair_counts_twice(layout, shadow, slot, slot) }
+  }
+
+  if shadows.size == 1 and is_seated_pair(layout, shadows[0], slot) {
+    pair_counts_twice(layout, shadows[0], slot, slot)
+  }
 }
 
 // A wafer is always in the way of the slot where it belongs, so the other shadows add nothing.

@@ -152,3 +152,24 @@ test "a pair at the top of a wide seat tolerance isn't taken for a slant" {
   close = Layout { pitch: 4_760, thickness: 525, seat_tolerance: 900, thickness_tolerance: 100 }
   expect read_stack(close, 1, 900, 1_250) == Reading { slot: :doubled, wafer_count: 2 }
 }
+
+test "a stack of thin wafers isn't counted short" {
+  loose = Layout { thickness_tolerance: 250 }
+  expect read_stack(loose, 1, 0, 2 * 525) == Reading { slot: :doubled, wafer_count: 2 }
+  expect read_stack(layout, 1, 0, 3 * 625) == Reading { slot: :doubled, wafer_count: 3 }
+}
+
+test "a stack is counted by its nearest thickness, unless only the next count up can account for it" {
+  expect [1_850, 1_874, 1_875, 2_712, 2_713].map(size => read_stack(layout, 1, 0, size).wafer_count)
+    == [2, 2, 3, 3, 4]
+}
+
+test "a seated pair is doubled in any layout" (other: Layout, high: Bool, thick: [Bool; 2]) {
+  rise = if high { Int(other.seat_tolerance) } else { -other.seat_tolerance }
+  size = thick.sum(
+    is_thick => other.thickness + other.thickness_tolerance * if is_thick { 1 } else { -1 }
+  )
+  reading = read_stack(other, 0, rise, size)
+  expect reading.slot == :doubled
+  if size < 3 * (other.thickness - other.thickness_tolerance) { expect reading.wafer_count == 2 }
+}
