@@ -7,7 +7,7 @@
 pub module
 
 import math { tau }
-import ./profile { Profile, sector_count }
+import ./profile { Profile, Sector, sector_count }
 
 // In thousandths of a degree, counterclockwise from the x axis.
 pub type Angle = Int where 0 <= it < 360_000
@@ -55,6 +55,23 @@ pub fn fit(profile: Profile, shape: Shape) -> Fit fails Flaw {
 
   claim never allocates
 
+  // The offset and the radius are those of the circle that's fitted outside the window, and every
+  // sample there lies on that circle.
+  spec all = points_of(profile)
+  spec set_aside = find_notch(all, shape)
+  spec fitted = fit_circle(all, set_aside, F64(shape.radius))
+  claim if succeeds {
+    result.offset.x == rounded(fitted.x)
+      and result.offset.y == rounded(fitted.y)
+      and result.radius == shape.radius + rounded(fitted.growth)
+  }
+
+  claim if succeeds {
+    every sector in 0..sector_count {
+      is_in(set_aside, sector) or is_on(fitted, shape, profile.sectors[sector], all[sector])
+    }
+  }
+
   points = points_of(profile)
   window = find_notch(points, shape)
   circle = fit_circle(points, window, F64(shape.radius))
@@ -62,7 +79,17 @@ pub fn fit(profile: Profile, shape: Shape) -> Fit fails Flaw {
   if circle.growth.abs() > F64(shape.radius_tolerance) { fail :wrong_size }
 
   edge = Edge { profile, points, circle, shape }
-  for sector in window.last() + 1..window.first() + sector_count { edge.check(sector) }
+  for sector in window.last() + 1..window.first() + sector_count {
+    invariant every at in 0..sector_count {
+      is_checked = window.last() < at < sector
+        or window.last() < at + 360 < sector
+        or window.last() < at - 360 < sector
+      if is_checked { is_on(circle, shape, profile.sectors[at], points[at]) }
+    }
+
+    edge.check(sector)
+  }
+
   notch = edge.measure_notch(window)
   Fit {
     offset: Offset { x: i32(rounded(circle.x)), y: i32(rounded(circle.y)) },
@@ -106,6 +133,9 @@ data Point { mean: F64, direction: Direction }
 type Points = [Point; sector_count]
 
 fn points_of(profile: Profile) -> Points {
+  claim never panics
+  claim every sector in 0..sector_count { identical(result[sector], point_of(profile, sector)) }
+
   var points = [Point { mean: 0.0, direction: sector_middles[0] }; sector_count]
   for sector in 0..sector_count { points[sector] = point_of(profile, sector) }
   points
@@ -150,10 +180,26 @@ inline fn wrapped(sector: Int) -> Int {
 // The widest angle that a notch can cover, which is when it's at its nearest to the axis.
 fn Shape.notch_degrees(self) -> F64 { F64(@notch_width) / F64(@radius - @max_offset) / degree }
 
+// The same angle in whole sectors. It's worked out in integers, so no rounding can leave it short.
+fn Shape.notch_reach(self) -> Int {
+  claim never panics
+  claim 0 <= result <= 45
+  claim every size: Int {
+    if could_be_notch(self, size) { size <= 1_000 * result }
+  }
+
+  (Int(@notch_width) * 180_000_000).ceil_div(Int(@radius - @max_offset) * pi_in_millionths)
+}
+
+const pi_in_millionths = 3_141_592  // Rounding it down can only widen the window.
+
 // The deepest sector holds some of the notch, so all of it is within a notch's width of that one.
 // No threshold decides which samples are the notch's, so its shallow ends can't slip into the fit.
 fn find_notch(points: Points, shape: Shape) -> Window {
-  reach = rounded(shape.notch_degrees().ceil())
+  claim never panics
+  claim result.reach == shape.notch_reach()
+
+  reach = shape.notch_reach()
 
   // With this weight, the dip is the same all the way around a sinusoid of any size.
   gap = reach + 1
@@ -193,6 +239,8 @@ inline fn Circle.slope(self, to: Direction) -> F64 {
 // The first round fits a plain sinusoid. The second takes out the sag that this one predicts, which
 // would otherwise move the center by some micrometers, because of the gap at the notch.
 fn fit_circle(points: Points, window: Window, nominal: F64) -> Circle {
+  claim never panics
+
   sinusoid = fit_sinusoid(points, window, Circle { x: 0.0, y: 0.0, growth: 0.0, nominal })
   fit_sinusoid(points, window, sinusoid)
 }
@@ -225,6 +273,10 @@ data Edge { profile: read Profile, points: read Points, circle: Circle, shape: S
 // Refuses a sector that has a sample off the circle, since a chip or a speck would spoil the fit,
 // and could be taken for the notch.
 inline fn Edge.check(self, at: Int, allowed_depth: F64 = 0.0) fails Flaw {
+  claim if succeeds and allowed_depth == 0.0 {
+    is_on(@circle, @shape, @profile.sectors[wrapped(at)], @points[wrapped(at)])
+  }
+
   (sector, to) = (@profile.sectors[wrapped(at)], @points[wrapped(at)].direction)
   rim = @circle.sample(to)
   slack = F64(@shape.roundness) + @circle.slope(to).abs() * (degree / 2.0)
@@ -305,6 +357,36 @@ pub proof fn notch_is_left_out(a: Points, b: Points, window: Window, nominal: F6
   }
 
   claim identical(fit_circle(a, window, nominal), fit_circle(b, window, nominal))
+}
+
+// Two turns that set aside the same sectors, and agree on the others, give the same center.
+pub proof fn fit_ignores_window(a: Profile, b: Profile, shape: Shape, window: Window) {
+  require a.is_complete() and b.is_complete() and a.sample_count == b.sample_count
+  require window == find_notch(points_of(a), shape) and window == find_notch(points_of(b), shape)
+  require every sector in 0..sector_count {
+    is_in(window, sector) or a.sectors[sector] == b.sectors[sector]
+  }
+
+  claim if fit(a, shape) returns one and fit(b, shape) returns other {
+    one.offset == other.offset and one.radius == other.radius
+  }
+
+  notch_is_left_out(points_of(a), points_of(b), window, F64(shape.radius))
+}
+
+// An arc of this many thousandths of a degree is no wider than a notch, on a wafer that's as far
+// off center as it may be. Pi is rounded down, which only lets in more arcs.
+spec fn could_be_notch(shape: Shape, size: Int) -> Bool {
+  size * 3_141_592 * (shape.radius - shape.max_offset) <= shape.notch_width * 180_000 * 1_000_000
+}
+
+// No sample of the sector is further from the circle than `roundness` and what the edge moves in
+// half a degree.
+spec fn is_on(circle: Circle, shape: Shape, sector: Sector, point: Point) -> Bool {
+  opaque
+  rim = circle.sample(point.direction)
+  slack = F64(shape.roundness) + circle.slope(point.direction).abs() * (degree / 2.0)
+  not (F64(sector.lowest) < rim - slack or F64(sector.highest) > rim + slack)
 }
 
 spec fn is_in(window: Window, sector: Int) -> Bool {

@@ -159,3 +159,7 @@ test "an offset turns with the chuck" {
   expect Offset { x: 1_000, y: 200 }.turned(90_000) == Offset { x: -200, y: 1_000 }
   expect Offset { x: 1_000 }.turned(330_000) == Offset { x: 866, y: -500 }
 }
+
+test "the window reaches as far as a notch is wide, and under a sector more" (shape: Shape) {
+  expect shape.notch_degrees() <= F64(shape.notch_reach()) < shape.notch_degrees() + 1.000_01
+}
