@@ -29,6 +29,7 @@
 - An uncertain wafer's location is the last one that was confirmed.
 - A spin with too few or too many samples is a fault, since the chuck's angle is then in doubt.
 - A wafer that's too far off center, is the wrong size, has no notch or has a bad edge goes back uncorrected. Flats aren't supported, and are refused as flaws.
+- A wafer whose edge has a ripple that outweighs its notch is refused as a bad edge, even if the ripple is within `roundness`.
 - A chip within about a degree of the notch can't be told from it. It's left out of the centering fit, but shifts the notch's angle.
 - A turn needs at least 1,440 samples, and a 450 mm wafer needs more for its notch to be seen every time.
 - `recover` refuses if anything else in the cassette has changed, even for the better. Start a new driver then, which numbers the wafers afresh.

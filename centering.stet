@@ -72,6 +72,20 @@ pub fn fit(profile: Profile, shape: Shape) -> Fit fails Flaw {
     }
   }
 
+  // The window holds all of the notch, down to its shallow ends. Here the notch is any arc that's
+  // no wider than one, and that accounts for every sector with a sample off the circle.
+  claim if succeeds {
+    every arc: Arc {
+      is_notch = could_be_notch(shape, arc.size) and every sector in 0..sector_count {
+        touches(arc, sector) or is_on(fitted, shape, profile.sectors[sector], all[sector])
+      }
+
+      if is_notch {
+        every sector in 0..sector_count { is_in(set_aside, sector) or not touches(arc, sector) }
+      }
+    }
+  }
+
   points = points_of(profile)
   window = find_notch(points, shape)
   circle = fit_circle(points, window, F64(shape.radius))
@@ -91,6 +105,10 @@ pub fn fit(profile: Profile, shape: Shape) -> Fit fails Flaw {
   }
 
   notch = edge.measure_notch(window)
+
+  // Ripples can outweigh a faint notch. The window is then around them, and may cut the notch off.
+  if edge.is_round(window.middle) { fail :bad_edge }
+
   Fit {
     offset: Offset { x: i32(rounded(circle.x)), y: i32(rounded(circle.y)) },
     notch: circle.direction_from_center(notch, F64(shape.notch_depth)),
@@ -273,16 +291,18 @@ data Edge { profile: read Profile, points: read Points, circle: Circle, shape: S
 // Refuses a sector that has a sample off the circle, since a chip or a speck would spoil the fit,
 // and could be taken for the notch.
 inline fn Edge.check(self, at: Int, allowed_depth: F64 = 0.0) fails Flaw {
-  claim if succeeds and allowed_depth == 0.0 {
-    is_on(@circle, @shape, @profile.sectors[wrapped(at)], @points[wrapped(at)])
+  if not @is_round(at, allowed_depth) { fail :bad_edge }
+}
+
+inline fn Edge.is_round(self, at: Int, allowed_depth: F64 = 0.0) -> Bool {
+  claim if allowed_depth == 0.0 {
+    result == is_on(@circle, @shape, @profile.sectors[wrapped(at)], @points[wrapped(at)])
   }
 
   (sector, to) = (@profile.sectors[wrapped(at)], @points[wrapped(at)].direction)
   rim = @circle.sample(to)
   slack = F64(@shape.roundness) + @circle.slope(to).abs() * (degree / 2.0)
-  if F64(sector.highest) > rim + slack or F64(sector.lowest) < rim - slack - allowed_depth {
-    fail :bad_edge
-  }
+  not (F64(sector.highest) > rim + slack or F64(sector.lowest) < rim - slack - allowed_depth)
 }
 
 // Returns the direction of the notch from the chuck's axis, in degrees. It's measured twice, the
@@ -372,6 +392,15 @@ pub proof fn fit_ignores_window(a: Profile, b: Profile, shape: Shape, window: Wi
   }
 
   notch_is_left_out(points_of(a), points_of(b), window, F64(shape.radius))
+}
+
+// A stretch of the edge, seen from the chuck's axis. It runs counterclockwise, and includes its
+// ends.
+data Arc { from: Angle, size: Angle }
+
+spec fn touches(arc: Arc, sector: Int) -> Bool {
+  end = arc.from + arc.size
+  (arc.from / 1_000 <= sector <= end / 1_000) or sector + 360 <= end / 1_000
 }
 
 // An arc of this many thousandths of a degree is no wider than a notch, on a wafer that's as far

@@ -163,3 +163,51 @@ test "an offset turns with the chuck" {
 test "the window reaches as far as a notch is wide, and under a sector more" (shape: Shape) {
   expect shape.notch_degrees() <= F64(shape.notch_reach()) < shape.notch_degrees() + 1.000_01
 }
+
+test "a notch is refused if ripples draw the window off it" {
+  // The ripples are within `roundness`, but outweigh this faint notch, so the window ends at 93
+  // degrees. The sample there is still in the notch.
+  var samples = samples_of(Disk { notch: 92.8, notch_depth: 560.0 })
+  expect samples[93 * 20] == -36
+  for sector in [90, 91, 95] {
+    for k in 0..20 { samples[sector * 20 + k] -= 90 }
+  }
+
+  expect fit_of(samples) fails :bad_edge
+}
+
+type NotchDepth = Int where 520 <= it <= 1_700
+type Ripple = Int where -90 <= it <= 90
+
+test "no sample of the notch is fitted, whatever ripples are beside it" (
+  seed: u32,
+  depth: NotchDepth,
+  ripples: [Ripple; 11],
+) {
+  var rng = random.new(seed)
+  disk = Disk { ..random_disk(edit rng), notch_depth: F64(depth) }
+  (notched, whole) = (samples_of(disk, 2_880), samples_of(Disk { ..disk, notch_depth: 0.0 }, 2_880))
+  in_notch = List.filled_by(2_880, k => k).filter(k => notched[k] != whole[k])
+
+  var samples = notched
+  for i, ripple in ripples {
+    sector = (in_notch[0] / 8 - 5 + i).floor_mod(360)
+    for edit sample in samples[8 * sector..8 * sector + 8] { sample += Sample(ripple) }
+  }
+
+  var profile = Profile.new(samples.size)
+  profile.add(samples)
+  _ = fit(profile, Shape {}) catch :bad_edge | :no_notch | :too_far_off { return }
+  window = find_notch(points_of(profile), Shape {})
+  for k in in_notch {
+    expect (k / 8 - window.first()).floor_mod(360) <= 2 * window.reach
+  }
+}
+
+test "a faint notch is still found on a smooth wafer, at any size and offset" (seed: u32) {
+  var rng = random.new(seed)
+  radius = rng.choice([50_000.0, 100_000.0, 150_000.0, 225_000.0]) else never
+  disk = Disk { ..random_disk(edit rng, radius), notch_depth: 700.0 }
+  found = fit_of(samples_of(disk, 7_200, radius), Shape { radius: u32(rounded(radius)) })
+  expect offset_error(found, disk) < 1.0 and notch_error(found, disk) < 0.03
+}
