@@ -42,6 +42,8 @@ pub fn Profile.is_complete(self) -> Bool { @received == @sample_count }
 pub fn Profile.start_of(self, sector: Int) -> Int {
   require 0 <= sector <= sector_count
 
+  claim every k: Int { (k >= result) == (k * 360 >= sector * @sample_count) }
+
   (sector * @sample_count + sector_count - 1) / sector_count
 }
 
@@ -52,18 +54,42 @@ pub simd fn Profile.add(edit self, samples: [Sample]) fails TooManySamples {
   claim @sample_count == old @sample_count
   claim never allocates
 
+  // Each sample goes into the totals of the degree that it's in, and into no other's.
+  claim if succeeds {
+    every sector in 0..sector_count { has_its_share(old self, samples, sector, @sectors[sector]) }
+  }
+
   if samples.size > @sample_count - @received { fail TooManySamples {} }
 
   first = @received
   end = first + samples.size
   for sector in first * sector_count / @sample_count..sector_count {
+    invariant @sample_count == old @sample_count
+    invariant every done in 0..sector { has_its_share(old self, samples, done, @sectors[done]) }
+    invariant every later in sector..sector_count { @sectors[later] == (old @sectors)[later] }
+
     start = @start_of(sector)
     if start >= end { break }
     stop = min(@start_of(sector + 1), end)
+    spec before = @sectors
+    spec from = max(start, first) - first
+    spec var to = from
     for at in max(start, first)..stop by longest_run {
+      invariant @sample_count == old @sample_count and to == at - first
+      invariant every other in 0..sector_count {
+        other == sector or @sectors[other] == before[other]
+      }
+
+      invariant has_added(before[sector], @sectors[sector], samples, from, to, start - first)
+
       run = samples[at - first..min(at + longest_run, stop) - first]
+      proof runs_add_up(before[sector], @sectors[sector], samples, from, to, start - first)
       @sectors[sector].add_run(run, at - start)
+      spec to += run.size
     }
+
+    prove has_added(before[sector], @sectors[sector], samples, from, stop - first, start - first)
+    prove has_its_share(old self, samples, sector, @sectors[sector])
   }
 
   @received = end
@@ -75,8 +101,12 @@ const longest_run = 256
 inline fn Sector.add_run(edit self, run: [Sample], position: Int) {
   require run.size <= longest_run
 
+  claim has_added(old self, self, run, 0, run.size, -position)
+
   var sum: i32 = 0, moment: i32 = 0, lowest = @lowest, highest = @highest
   for i, sample in run {
+    invariant moment + position * sum == moment_of(run, 0, i, -position)
+
     sum += i32(sample)
     moment += i32(sample) * i32(i)
     lowest = min(lowest, sample)
@@ -84,4 +114,73 @@ inline fn Sector.add_run(edit self, run: [Sample], position: Int) {
   }
 
   self = Sector { sum: @sum + sum, moment: @moment + moment + position * sum, lowest, highest }
+}
+
+// The totals have taken in just this sector's share of the samples, which follow those that the
+// profile already had.
+spec fn has_its_share(before: Profile, samples: [Sample], sector: Int, totals: Sector) -> Bool {
+  opaque
+  start = (sector * before.sample_count + 359) / 360 - before.received
+  end = ((sector + 1) * before.sample_count + 359) / 360 - before.received
+  (from, to) = (min(max(start, 0), samples.size), min(max(end, 0), samples.size))
+  0 <= sector < 360 and has_added(before.sectors[sector], totals, samples, from, to, start)
+}
+
+// The totals have taken in `samples[from..to]`, of a sector whose first sample would be at `start`.
+spec fn has_added(
+  before: Sector,
+  after: Sector,
+  samples: [Sample],
+  from: Int,
+  to: Int,
+  start: Int,
+) -> Bool {
+  opaque
+  0 <= from <= to <= samples.size
+    and after.sum == before.sum + samples[from..to].sum()
+    and after.moment == before.moment + moment_of(samples, from, to, start)
+    and after.lowest <= before.lowest
+    and after.highest >= before.highest
+    and (every i in from..to { after.lowest <= samples[i] <= after.highest })
+    and (after.lowest == before.lowest or any i in from..to { samples[i] == after.lowest })
+    and (after.highest == before.highest or any i in from..to { samples[i] == after.highest })
+}
+
+spec fn moment_of(samples: [Sample], from: Int, to: Int, start: Int) -> Int {
+  decreases to - from
+
+  if not 0 <= from < to <= samples.size { return 0 }
+  moment_of(samples, from, to - 1, start) + (to - 1 - start) * samples[to - 1]
+}
+
+// Taking in one run and then the next is the same as taking in both at once.
+proof fn runs_add_up(a: Sector, b: Sector, samples: [Sample], from: Int, middle: Int, start: Int) {
+  require 0 <= middle <= samples.size and has_added(a, b, samples, from, middle, start)
+
+  claim every to in middle..=samples.size {
+    every c: Sector {
+      if has_added(b, c, samples[middle..to], 0, to - middle, start - middle) {
+        has_added(a, c, samples, from, to, start)
+      }
+    }
+  } by {
+    moments_add_up(samples, from, middle, to, to - middle, start)
+  }
+}
+
+proof fn moments_add_up(
+  samples: [Sample],
+  from: Int,
+  middle: Int,
+  to: Int,
+  count: Int,
+  start: Int,
+) {
+  require 0 <= from <= middle <= middle + count <= to <= samples.size
+
+  claim moment_of(samples, from, middle + count, start)
+    == moment_of(samples, from, middle, start)
+      + moment_of(samples[middle..to], 0, count, start - middle)
+
+  if count > 0 { moments_add_up(samples, from, middle, to, count - 1, start) }
 }
