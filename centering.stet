@@ -122,6 +122,7 @@ pub data Correction { fit: Fit, turn: Angle, shift: Offset }
 
 pub fn Fit.correction(self, wanted_notch: Angle) -> Correction {
   claim (@notch + result.turn) % 360_000 == wanted_notch
+  claim result.fit == self and result.shift == @offset.turned(result.turn)
 
   turn = (wanted_notch - @notch).floor_mod(360_000)
   Correction { fit: self, turn, shift: @offset.turned(turn) }

@@ -76,6 +76,11 @@ internal fn Ledger.readings(self) -> List<Reading> {
 
 // The number of the first wafer at a location.
 pub fn Ledger.wafer_at(self, location: Location) -> Size? {
+  claim (result is none) == every wafer in @wafers { wafer.location != location }
+  claim if result is some(number) {
+    number < @wafers.size and @wafers[number].location == location
+  }
+
   @wafers.find_where(wafer => wafer.location == location)
 }
 

@@ -88,7 +88,24 @@ pub fn withdraw_empty() { run(:retract) }
 
 // Follows `set_down`. It hands the wafer over to the chuck, and measures it in one turn.
 pub fn scan(sample_count: SampleCount) -> Profile {
-  claim if succeeds { result.is_complete() }
+  claim if succeeds { result.is_complete() and result.sample_count == sample_count }
+
+  // Each chunk that the sensor gives is added once, as it arrives, and only the empty one that ends
+  // the spin is left out.
+  claim before Profile.add(_, samples) {
+    last Robot.read_edge returned :samples(chunk)
+      and chunk == samples
+      and Robot.read_edge.calls.size == Profile.add.calls.size + 1
+  }
+
+  claim if succeeds {
+    last Robot.read_edge returned :samples([])
+      and Robot.read_edge.calls.size == Profile.add.calls.size + 1
+  }
+
+  claim if succeeds {
+    any Profile.add(filled, _) returned _ { filled == result }
+  }
 
   if not grip(:chuck) { fail Fault.vacuum_lost }
   run(:retract)
@@ -97,6 +114,8 @@ pub fn scan(sample_count: SampleCount) -> Profile {
   var profile = Profile.new(sample_count)
   loop {
     decreases profile.sample_count - profile.received
+    invariant Robot.read_edge.calls.size == Profile.add.calls.size
+    invariant profile.received == 0 or any Profile.add(filled, _) returned _ { filled == profile }
 
     :samples(samples) = Robot.read_edge() else fail Fault.hardware
     if samples.is_empty() { break }

@@ -269,19 +269,46 @@ pub fn Driver.center(edit self, notch: Angle) -> Correction fails Refusal | Faul
   }
 
   claim Robot.run.calls.count(call => call.args.command is :spin(_)) <= 1
+  claim if succeeds { Robot.run(:spin(@setup.samples_per_turn)) returned :done }
   claim if succeeds { has_notch_at(result, notch) }
   claim if succeeds {
     Robot.run(:turn(result.turn)) returned :done
       and Robot.run(:reach(:aligner, :under, result.shift)) returned :done
   }
 
-  // The wafer is turned once, and a flawed one is neither turned nor shifted.
-  spec spin = spin_commands((old @setup).samples_per_turn)
-  claim if succeeds {
-    commands() == spin + [:turn(result.turn)] + fetch_commands(result.shift)
+  // The correction or the flaw is what the fit made of that spin's samples.
+  claim before centering.fit(profile, shape) {
+    shape == (old @setup).shape and last moves.scan returned scanned and scanned == profile
   }
 
-  claim if fails Flaw(_) { commands() == spin + fetch_commands(Offset {}) }
+  claim if succeeds {
+    last centering.fit returned fit and result == fit.correction(notch)
+  }
+
+  claim if fails Flaw(flaw) {
+    any centering.fit(_, _) failed found { found == flaw }
+  }
+
+  // The wafer is set down once, with no shift. It's only turned once, between the fit and being
+  // picked up, and a flawed one is neither turned nor shifted.
+  claim before Robot.run(command) {
+    match command {
+      :reach(_, :over, shift) => shift == Offset {} and Robot.run never called
+      :spin(count) => count == (old @setup).samples_per_turn
+      :turn(_) =>
+        centering.fit returned _ and last Robot.run(latest) returned _ and latest is :spin(_)
+      :reach(_, :under, _) => Robot.run(:lift) never called
+      else => true
+    }
+  }
+
+  claim if succeeds or fails Flaw(_) {
+    Robot.run(:lower) returned :done and Robot.run(:lift) returned :done
+  }
+
+  claim if fails Flaw(_) {
+    Robot.run(:reach(:aligner, :under, Offset {})) returned :done
+  }
 
   claim if fails Fault(_) {
     is_off_arm = Robot.grip(:blade) returned :open and not Robot.grip(:blade) returned :held
@@ -346,6 +373,7 @@ pub fn Driver.center_all(edit self, notch: Angle) -> Report fails Refusal | Inte
   for slot, contents in slots {
     invariant @setup == old @setup
     invariant @ledger.mapped == old @ledger.mapped and @ledger.wafers == old @ledger.wafers
+    invariant has_run_smoothly()
     invariant slots_of(placements) == singles_below(slots, slot)
     invariant is_true_account(old @ledger, notch, placements)
     invariant Driver.center_in_place.calls.size == placements.size
@@ -370,6 +398,7 @@ fn Driver.center_in_place(edit self, slot: Size, notch: Angle) -> Outcome {
   claim never fails Refusal(_)
   claim @setup == old @setup and @ledger.mapped == old @ledger.mapped
   claim if fails { @is_halted() } else { @ledger.wafers == old @ledger.wafers }
+  claim if succeeds { has_run_smoothly() }
 
   // The outcome is that of this slot's wafer, which goes to the aligner once if it seals.
   claim before Driver.pick(_, from) { from == slot }
@@ -516,13 +545,9 @@ spec fn is_true_account(ledger: Ledger, notch: Angle, placements: [Placement]) -
   }
 }
 
+spec fn has_run_smoothly() -> Bool {
+  not Robot.check_vacuum returned :lost and every Robot.run(_) returned answer { answer is :done }
+}
+
 // What the robot has been told to do in this call, in order.
 spec fn commands() -> [Command] { Robot.run.calls.map(call => call.args.command) }
-
-spec fn spin_commands(count: SampleCount) -> [Command] {
-  [:reach(:aligner, :over, Offset {}), :release(:blade), :lower, :retract, :spin(count)]
-}
-
-spec fn fetch_commands(shift: Offset) -> [Command] {
-  [:reach(:aligner, :under, shift), :release(:chuck), :lift, :retract]
-}
