@@ -13,8 +13,15 @@ import ./robot { Command, Holder, Level, Robot, Station }
 // A wafer that's `across` a slot has its other side in the slot above.
 pub type Place = slot(Size) | across(Size) | blade | chuck | floor
 
-// A warped wafer never seals.
-pub data Wafer { place: Place, disk: Disk = Disk {}, is_warped: Bool = false }
+pub data Wafer {
+  place: Place,
+  disk: Disk = Disk {},
+  is_warped: Bool = false,  // A warped wafer never seals.
+
+  // How far above its seat it lies in any slot, in micrometers, or below if this is negative. A
+  // stack lies where the first of its wafers would.
+  rise: F64 = 0.0,
+}
 
 pub type Trouble =
   | stall         // the call answers `fault`, having done nothing
@@ -180,12 +187,36 @@ fn Simulator.check_reach(self, station: Station, level: Level) {
     if @wafers.any(wafer => wafer.place is :across(lower) and lower <= slot <= lower + 1) {
       panic("the arm entered a slanted slot")
     }
+
+    @check_clearance(slot)
   }
 
   inside = @wafers.count(wafer => wafer.place == place_in(station))
   if inside > 1 { panic("the arm entered a doubled slot") }
   if inside > 0 and level is :over { panic("the arm placed into an occupied station") }
   if level is :under and @find(:blade) is not none { panic("the arm picked with a full blade") }
+}
+
+// The arm needs a slot's wafer on its seat, and its neighbors out of the way. A wafer that's out by
+// less than the beam could measure is let off, since no driver could tell.
+fn Simulator.check_clearance(self, slot: Int) {
+  allowed = F64(@layout.seat_tolerance) + 1.0 + 6.0 * @beam_noise
+  thickest_pair = F64(2 * (@layout.thickness + @layout.thickness_tolerance))
+  is_hit = (@stack_in(slot) is some(own) and own.bottom.abs() > allowed)
+    or (@stack_in(slot + 1) is some(above) and above.bottom < -allowed)
+    or (@stack_in(slot - 1) is some(below) and below.top > thickest_pair + allowed)
+  if is_hit { panic("the arm hit a wafer that's off its seat") }
+}
+
+// Heights above a slot's seat.
+data Stack { bottom: F64, top: F64 }
+
+fn Simulator.stack_in(self, slot: Int) -> Stack? {
+  inside = @wafers.filter(wafer => wafer.place is :slot(at) and at == slot)
+  bottom = (try inside.first()).rise
+  var top = bottom
+  for wafer in inside { top += wafer.disk.thickness }
+  Stack { bottom, top }
 }
 
 fn Simulator.start_chuck(edit self) {
@@ -243,7 +274,7 @@ fn Simulator.latch(edit self, from: Height, to: Height) -> Sweep {
     thickness = wafer.disk.thickness
     match wafer.place {
       :slot(slot) => {
-        edit bottom = stacked.get_or_insert(slot, F64(@layout.seat(slot)))
+        edit bottom = stacked.get_or_insert(slot, F64(@layout.seat(slot)) + wafer.rise)
         shadows.push((bottom, bottom + thickness))
         bottom += thickness
       }

@@ -26,6 +26,12 @@ test "the beam sees a flat wafer, a pair and a slanted one" with Robot = loaded(
     == :swept(Sweep { starts_broken: true, edges: [44_775, 54_000] })
 }
 
+test "the beam sees a wafer or a pair that sits high or low" with Robot = loaded() {
+  Robot.wafers[0].rise = 2_000.0
+  Robot.wafers[1].rise = -300.0
+  expect Robot.sweep(40_000, 60_000) == :swept(Sweep { edges: [46_000, 46_775, 53_700, 55_250] })
+}
+
 test "a wafer keeps its offset from the blade to the chuck, and turns with it"
     with Robot = loaded() {
   pick_first()
@@ -97,4 +103,18 @@ test "moving a wafer against its vacuum, or without it, panics" {
   var simulator = Simulator.new([Wafer { place }])
   simulator.vacuums[Int(if place is :chuck { Holder.chuck } else { :blade })] = vacuum
   expect_only_last_panics(simulator, commands)
+}
+
+test "the arm clears a wafer that's within its tolerance, and hits one that's beyond it" {
+  // The wafer is in slot 1.
+  (slot, cleared, hit) = each<(Size, F64, F64)>(
+    (0, -500.0, -502.0),
+    (1, -500.0, -502.0),
+    (1, 500.0, 502.0),
+    (2, 1_575.0, 1_577.0),
+  )
+
+  commands: List<Command> = [:reach(:slot(slot), :under, Offset {})]
+  obey_all(Simulator.new([Wafer { place: :slot(1), rise: cleared }]), commands)
+  expect_only_last_panics(Simulator.new([Wafer { place: :slot(1), rise: hit }]), commands)
 }

@@ -3,7 +3,7 @@
 
 import random
 import wafer { Driver, Fault, Interrupted, Setup }
-import ../cassette { Layout }
+import ../cassette { Layout, Slot }
 import ../disk { Disk }
 import ../ledger { Location }
 import ../robot { Robot }
@@ -11,26 +11,49 @@ import ../simulator { Place, Simulator, Trouble, Wafer }
 
 const setup = Setup { layout: Layout { slot_count: 6 }, samples_per_turn: 1_440 }
 
-type Load = nothing | good | flawed | warped | pair | slant
+type SeatError = Int where -500 <= it <= 500
+
+// Much further from its seat than this, a wafer is taken for a slant.
+type Rise = Int where -2_400 <= it <= 2_400
+
+type Load = nothing | good(SeatError) | bowed(Rise) | flawed | warped | pair(SeatError) | slant
+
+fn Load.rise(self) -> Int {
+  match self {
+    :good(rise) | :pair(rise) => rise
+    :bowed(rise) => rise
+    :nothing | :flawed | :warped | :slant => 0
+  }
+}
+
+// A wafer that's higher than this is in the way of the slot above.
+const highest_clear_rise = 1_575
+
+fn Load.is_near_a_limit(self) -> Bool {
+  [-500, 500, highest_clear_rise].any(limit => (@rise() - limit).abs() < 100)
+}
 
 // The wafers are listed from the bottom up, so each has the number that the driver will give it.
 fn simulator_with(loads: [Load], seed: Int = 0) -> Simulator {
   var rng = random.new(seed), wafers = List<Wafer>()
   for slot, load in loads {
     disk = Disk { x: 4_000.0 * rng.float(), notch: 360.0 * rng.float() }.turned(360.0 * rng.float())
+    rise = F64(load.rise())
     match load {
       :nothing => {}
-      :good => wafers.push(Wafer { place: :slot(slot), disk })
+      :good(_) | :bowed(_) => wafers.push(Wafer { place: :slot(slot), disk, rise })
       :flawed => wafers.push(Wafer { place: :slot(slot), disk: Disk { ..disk, notch_depth: 0.0 } })
       :warped => wafers.push(Wafer { place: :slot(slot), disk, is_warped: true })
-      :pair => wafers.grow_by(2, Wafer { place: :slot(slot), disk })
+      :pair(_) => wafers.grow_by(2, Wafer { place: :slot(slot), disk, rise })
       :slant => wafers.push(Wafer { place: :across(slot), disk })
     }
   }
 
   var simulator = Simulator.new(wafers, seed)
   simulator.layout = setup.layout
-  simulator.beam_noise = 15.0
+
+  // Noise could tip a wafer that's near a limit either way, and then no answer would be wrong.
+  simulator.beam_noise = if loads.any(load => load.is_near_a_limit()) { 0.0 } else { 15.0 }
   simulator
 }
 
@@ -77,7 +100,7 @@ fn put_right(edit driver: Driver, edit simulator: Simulator) {
   }
 }
 
-const batch: [Load; 6] = [:good, :pair, :flawed, :warped, :slant, :nothing]
+const batch: [Load; 6] = [:good(-300), :pair(250), :flawed, :warped, :slant, :nothing]
 const calls_in_batch = 71
 
 test "the batch below takes as many calls as are tried" {
@@ -148,23 +171,55 @@ test "whatever is asked and whatever goes wrong, the record is true" (
   }
 }
 
-test "with no trouble, every wafer that can be centered is" (loads: [Load; 5], seed: u16) {
+// What a slot should be called, going by how it and its neighbors were loaded.
+fn plain_slot(loads: [Load], slot: Int) -> Slot {
+  (below, own, above) = (load_at(loads, slot - 1), load_at(loads, slot), load_at(loads, slot + 1))
+  if own is :slant or below is :slant { return :slanted }
+  if own is :pair(_) { return :doubled }
+  if own.rise().abs() > 500 or above.rise() < -500 or below.rise() > highest_clear_rise {
+    return :unclear
+  }
+
+  if own is :nothing { :empty } else { :single }
+}
+
+fn load_at(loads: [Load], slot: Int) -> Load { loads.get(slot) else :nothing }
+
+fn expect_batch(loads: [Load], seed: Int) {
   var simulator = simulator_with(loads, seed)
   before = copy simulator.wafers
-  with Robot = edit simulator {
-    var driver = Driver.start(setup)
-    _ = driver.center_all(123_456)
-  }
+  var driver = with Robot = edit simulator { Driver.start(setup) }
+  expect_true_record(driver, simulator)
+  report = with Robot = edit simulator { driver.center_all(123_456) }
+  expect_true_record(driver, simulator)
+  expect report.slots == List.filled_by(6, slot => plain_slot(loads, slot))
 
   for number, was in before {
     now = simulator.wafers[number]
-    if was.place is :slot(slot)
-        and loads[slot] is :good
-        and (slot == 0 or loads[slot - 1] is not :slant) {
-      expect now.place == was.place
-      expect now.disk.x.hypot(now.disk.y) < 2.0 and now.disk.notch.is_near(123.456, 0.02)
+    placement = report.placements.first_where(one => one.wafer == number)
+    if was.place is :slot(slot) and plain_slot(loads, slot) is :single {
+      expect placement?.slot == slot
+      outcome = placement?.outcome
+      match loads[slot] {
+        :flawed => expect outcome == :flawed(:no_notch) and now == was
+        :warped => expect outcome == :no_grip and now == was
+        else => {
+          expect outcome is some(:centered(_)) and now.place == was.place
+          expect now.disk.x.hypot(now.disk.y) < 2.0 and now.disk.notch.is_near(123.456, 0.02)
+        }
+      }
     } else {
-      expect now == was
+      expect placement is none and now == was
     }
   }
+}
+
+test "with no trouble, every wafer that can be centered is" (loads: [Load; 5], seed: u16) {
+  expect_batch(loads, seed)
+}
+
+test "a high or low wafer blocks just the slots that it's in the way of" {
+  rise = each<Rise>(-2_400, -501, -500, 500, 501, 1_575, 1_576, 2_400)
+  neighbor = each<Load>(:nothing, :good(0), :pair(0), :slant)
+  expect_batch([neighbor, :bowed(rise), neighbor], 0)
 }
