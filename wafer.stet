@@ -126,6 +126,8 @@ pub fn Driver.start(setup: Setup = Setup {}) -> Driver fails BadSweep | Fault us
     is_cleared() and from == setup.layout.sweep_start() and to == setup.layout.sweep_end()
   }
 
+  claim if succeeds { is_parked() }
+
   // The record starts as just what the sweep showed.
   claim if succeeds {
     result.ledger.slot_count() == setup.layout.slot_count and not result.is_halted()
@@ -183,6 +185,7 @@ pub fn Driver.pick(edit self, slot: Int) -> Size fails Refusal | Fault uses Robo
     commands() == [:reach(:slot(slot), :under, Offset {}), :lift, :retract]
   }
 
+  claim (fails Refusal(_)) == (not may_pick or fails Refusal.no_grip)
   claim (fails Refusal.no_grip) == (Robot.grip(:blade) returned :open and not fails Fault(_))
   claim if fails Refusal(_) { @ledger.wafers == old @ledger.wafers }
   claim if fails Fault(_) {
@@ -297,7 +300,7 @@ pub fn Driver.center(edit self, notch: Angle) -> Correction fails Refusal | Faul
       :spin(count) => count == (old @setup).samples_per_turn
       :turn(_) =>
         centering.fit returned _ and last Robot.run(latest) returned _ and latest is :spin(_)
-      :reach(_, :under, _) => Robot.run(:lift) never called
+      :reach(_, :under, _) => last Robot.run(latest) returned _ and latest is :spin(_) | :turn(_)
       else => true
     }
   }
