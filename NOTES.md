@@ -6,16 +6,17 @@
 - **Where does a centered wafer go?** SPEC.md names one cassette and no other station, so it goes back to that cassette.
 - **Does the robot have any sensor for a wafer on the blade but vacuum?** The driver assumes not. So it can't notice a warped wafer, which never seals, staying on the blade, or being there when it starts.
 - **Should a stack that's off its seat still count as a slant?** A shadow that's thicker than one wafer and beyond the seat's tolerance is taken for one slanted wafer, as is any wafer that's a quarter of the pitch off its seat. So a pair that sits 0.6 mm low is recorded as one wafer in the slot below, and both slots are `slanted`.
+- **How close to the wanted angle does the notch have to be?** SPEC.md gives no tolerance. A dent right beside the notch is taken for part of it, even if it's within `roundness`. One that's 95 µm deep and a degree wide has moved a standard notch by 0.2°, and a faint one by 0.5°, and the wafer was still reported as centered. A smaller `roundness` refuses such wafers.
 
 ## Rules that must always hold
 1. The arm never enters a doubled or slanted slot, or any other that the beam couldn't show to be safe.
 2. The arm never places a wafer where there already is one.
-3. A wafer is only carried once vacuum has confirmed the grip.
+3. A wafer is only carried, spun or turned once vacuum has confirmed the grip, and is never lifted or lowered against a vacuum that still holds it.
 4. Every wafer has exactly one recorded location. It's marked uncertain if vacuum is lost in transit, and then nothing moves.
 5. The notch never pulls a wafer off center: its samples are left out of the centering fit.
 6. A wafer that's reported as centered is centered, with its notch where it was asked for, after one spin and one pass over the samples.
 7. A wafer that lies flat is recorded once, in the slot that it's in, whether it sits high or low.
-8. A slot with one wafer in it is never called doubled.
+8. A slot with one wafer in it is never called doubled. A pair on its seat always is, unless a slant is in the way too.
 
 ## Other rules
 - A slot is `unclear`, and blocked, if its shadow is neither a flat wafer, a stack nor a slant, or if anything is in the gap above or below it. So a stack of three blocks the slot above it too.
