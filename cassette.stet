@@ -411,15 +411,8 @@ proof fn pair_adds_two(layout: Layout, shadows: [Shadow], slot: Int) {
     total == 2 or could_be(layout, shadows[0], 3)
   }
 
-  prove every shadow in shadows { share(layout, shadow, slot) >= 0 }
   prove every shadow in shadows {
     if is_seated_pair(layout, shadow, slot) { share(layout, shadow, slot) >= 2 }
-  } by {
-    if is_seated_pair(layout, shadow, slot) { pair_counts_twice(layout, shadow, slot, slot) }
-  }
-
-  if shadows.size == 1 and is_seated_pair(layout, shadows[0], slot) {
-    pair_counts_twice(layout, shadows[0], slot, slot)
   }
 }
 

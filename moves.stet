@@ -114,8 +114,6 @@ pub fn scan(sample_count: SampleCount) -> Profile {
   var profile = Profile.new(sample_count)
   loop {
     decreases profile.sample_count - profile.received
-    invariant Robot.read_edge.calls.size == Profile.add.calls.size
-    invariant profile.received == 0 or any Profile.add(filled, _) returned _ { filled == profile }
 
     :samples(samples) = Robot.read_edge() else fail Fault.hardware
     if samples.is_empty() { break }

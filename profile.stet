@@ -64,7 +64,6 @@ pub simd fn Profile.add(edit self, samples: [Sample]) fails TooManySamples {
   first = @received
   end = first + samples.size
   for sector in first * sector_count / @sample_count..sector_count {
-    invariant @sample_count == old @sample_count
     invariant every done in 0..sector { has_its_share(old self, samples, done, @sectors[done]) }
     invariant every later in sector..sector_count { @sectors[later] == (old @sectors)[later] }
 
@@ -87,9 +86,6 @@ pub simd fn Profile.add(edit self, samples: [Sample]) fails TooManySamples {
       @sectors[sector].add_run(run, at - start)
       spec to += run.size
     }
-
-    prove has_added(before[sector], @sectors[sector], samples, from, stop - first, start - first)
-    prove has_its_share(old self, samples, sector, @sectors[sector])
   }
 
   @received = end
@@ -105,8 +101,6 @@ inline fn Sector.add_run(edit self, run: [Sample], position: Int) {
 
   var sum: i32 = 0, moment: i32 = 0, lowest = @lowest, highest = @highest
   for i, sample in run {
-    invariant moment + position * sum == moment_of(run, 0, i, -position)
-
     sum += i32(sample)
     moment += i32(sample) * i32(i)
     lowest = min(lowest, sample)
@@ -163,24 +157,5 @@ proof fn runs_add_up(a: Sector, b: Sector, samples: [Sample], from: Int, middle:
         has_added(a, c, samples, from, to, start)
       }
     }
-  } by {
-    moments_add_up(samples, from, middle, to, to - middle, start)
   }
-}
-
-proof fn moments_add_up(
-  samples: [Sample],
-  from: Int,
-  middle: Int,
-  to: Int,
-  count: Int,
-  start: Int,
-) {
-  require 0 <= from <= middle <= middle + count <= to <= samples.size
-
-  claim moment_of(samples, from, middle + count, start)
-    == moment_of(samples, from, middle, start)
-      + moment_of(samples[middle..to], 0, count, start - middle)
-
-  if count > 0 { moments_add_up(samples, from, middle, to, count - 1, start) }
 }

@@ -374,9 +374,10 @@ pub fn Driver.center_all(edit self, notch: Angle) -> Report fails Refusal | Inte
   slots = @ledger.slots()
   var placements = List<Placement>()
   for slot, contents in slots {
-    invariant @setup == old @setup
     invariant @ledger.mapped == old @ledger.mapped and @ledger.wafers == old @ledger.wafers
     invariant has_run_smoothly()
+
+    // There's a true placement for each single slot so far.
     invariant slots_of(placements) == singles_below(slots, slot)
     invariant is_true_account(old @ledger, notch, placements)
     invariant Driver.center_in_place.calls.size == placements.size
@@ -533,8 +534,6 @@ proof fn singles_below_come_first(slots: [Slot], end: Int) {
   claim singles_below(slots, end).is_prefix_of(singles_below(slots, slots.size))
 
   prove range_list(0, slots.size) == range_list(0, end) + range_list(end, slots.size)
-
-  filter_join(range_list(0, end), range_list(end, slots.size), slot => slots.get(slot) == :single)
 }
 
 // Each placement names the wafer that the ledger has in its slot, and has that slot's outcome.
