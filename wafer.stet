@@ -188,6 +188,7 @@ pub fn Driver.pick(edit self, slot: Int) -> Size fails Refusal | Fault uses Robo
   claim (fails Refusal(_)) == (not may_pick or fails Refusal.no_grip)
   claim (fails Refusal.no_grip) == (Robot.grip(:blade) returned :open and not fails Fault(_))
   claim if fails Refusal(_) { @ledger.wafers == old @ledger.wafers }
+  claim if fails Fault(_) { @is_halted() }
   claim if fails Fault(_) {
     last_seen: Location = if Robot.grip(:blade) returned :held { :arm } else { :slot(slot) }
     is_marked(old @ledger, @ledger, :slot(slot), last_seen)
@@ -241,6 +242,7 @@ pub fn Driver.place(edit self, slot: Int) fails Refusal | Fault uses Robot {
     @ledger.wafers == old @ledger.wafers and Robot.run never called
   }
 
+  claim if fails Fault(_) { @is_halted() }
   claim if fails Fault(_) {
     last_seen: Location = if Robot.grip(:blade) returned :open { :slot(slot) } else { :arm }
     is_marked(old @ledger, @ledger, :arm, last_seen)
@@ -271,7 +273,10 @@ pub fn Driver.center(edit self, notch: Angle) -> Correction fails Refusal | Faul
     after Robot.run(_) returned _ { Robot.check_vacuum(:blade) returned :held }
   }
 
-  claim Robot.run.calls.count(call => call.args.command is :spin(_)) <= 1
+  claim before Robot.run(command) {
+    command is not :spin(_) or every Robot.run(earlier) returned _ { earlier is not :spin(_) }
+  }
+
   claim if succeeds { Robot.run(:spin(@setup.samples_per_turn)) returned :done }
   claim if succeeds { has_notch_at(result, notch) }
   claim if succeeds {
@@ -313,6 +318,7 @@ pub fn Driver.center(edit self, notch: Angle) -> Correction fails Refusal | Faul
     Robot.run(:reach(:aligner, :under, Offset {})) returned :done
   }
 
+  claim if fails Fault(_) { @is_halted() }
   claim if fails Fault(_) {
     is_off_arm = Robot.grip(:blade) returned :open and not Robot.grip(:blade) returned :held
     is_marked(old @ledger, @ledger, :arm, if is_off_arm { :aligner } else { :arm })
