@@ -21,7 +21,7 @@
 ## Other rules
 - A slot is `unclear`, and blocked, if its shadow is neither a flat wafer, a stack nor a slant, or if anything is in the gap above or below it. So a stack of three blocks the slot above it too.
 - A slot is only `doubled` if two or more wafers are recorded in it. One that's blocked only by a neighbor's flat wafer or stack is `unclear`.
-- One wafer or a pair that's within its seat's tolerance is never a slant. A taller stack is, once its middle is a quarter of the pitch above where one wafer's would be, which takes seven wafers in the default cassette.
+- One wafer or a pair that's within its seat's tolerance is never a slant. A taller stack is, once its middle is a quarter of the pitch above where one wafer's would be, which takes at least six wafers in the default cassette.
 - A slanted wafer blocks every slot that it's in the way of, and is recorded in the lowest.
 - Any other wafer or stack is recorded in the slot of the cassette whose seat is nearest to the underside of its shadow, or the lower slot on a tie.
 - A stack is recorded as the number of wafers that's nearest to its thickness, among the numbers that `thickness_tolerance` allows if there are any, and the greater on a tie. So a speck has no entry.
