@@ -48,6 +48,11 @@ test "a wafer that slants over three slots isn't taken for a pair in the middle 
   expect counts([18_000, 22_775]) == [1, 0, 0, 0]
 }
 
+test "a wafer that slants over three slots blocks the top one, though its shadow doesn't reach it" {
+  expect slots([18_500, 22_275]) == [:slanted, :slanted, :slanted, :empty]
+  expect counts([18_500, 22_275]) == [1, 0, 0, 0]
+}
+
 test "a flat wafer that shares its slot with a slanted one is blocked, and still counted" {
   edges: List<Height> = [20_000, 20_775, 24_000, 26_775, 34_000, 36_775]
   expect slots(edges) == [:empty, :slanted, :slanted, :slanted]

@@ -323,3 +323,15 @@ test "a halt ends in a cassette that has a low wafer" {
   driver.recover(:in_slot(2))
   expect_record(driver, [:unclear, :unclear, :single], [0, 1, 2])
 }
+
+test "nothing is placed in a slot that holds the high side of a steep slant" {
+  // In this cassette of 200 mm wafers, one has its sides in slots 2 and 4. The beam crosses a fifth
+  // of it, as the simulator's does.
+  layout = Layout { pitch: 6_350, thickness: 725 }
+  Robot.layout = layout
+  Robot.wafers = [simulator.Wafer { place: :slot(0) }]
+  latch_next([44_000, 44_725, 61_780, 65_045])
+  var driver = Driver.start(Setup { layout })
+  _ = driver.pick(0)
+  expect driver.place(each(2, 3, 4)) fails Refusal.slot_blocked
+}
