@@ -126,6 +126,14 @@ pub fn Layout.read_slot(self, shadows: [Shadow], slot: Int) -> Reading {
   claim if shadows.any(shadow => is_pair(self, shadow, slot)) { result.slot.is_blocked() }
   claim if shadows.any(shadow => is_across(self, shadow, slot)) { result.slot.is_blocked() }
 
+  // So does a wafer that could have a side in it and slant right through the next slot, however far
+  // from this one its shadow ends.
+  claim every middle in 0..@slot_count {
+    if (slot - middle).abs() <= 1 and shadows.any(shadow => is_through(self, shadow, middle)) {
+      result.slot.is_blocked()
+    }
+  }
+
   // Each wafer that the sweep saw is counted in the slot where it belongs, and in no other.
   claim if shadows.all(shadow => is_swept(self, shadow)) {
     result.wafer_count == shadows.sum(shadow => share(self, shadow, slot))
@@ -295,6 +303,18 @@ spec fn is_across(layout: Layout, shadow: Shadow, slot: Int) -> Bool {
   middle = 2 * seat_of(layout, slot) + layout.thickness
   2 * shadow.bottom <= middle + layout.pitch <= 2 * shadow.top
     or 2 * shadow.bottom <= middle - layout.pitch <= 2 * shadow.top
+}
+
+// The shadow could be the middle part of a wafer that has one side in the slot below this one, and
+// one in the slot above. It's too thick for a pair, and is centered where a seated wafer would be.
+// Unless it rests on the seat, as a stack does, that may be out by up to a quarter of the pitch.
+spec fn is_through(layout: Layout, shadow: Shadow, slot: Int) -> Bool {
+  seat = seat_of(layout, slot)
+  twice_off = (shadow.bottom + shadow.top - 2 * seat - layout.thickness).abs()
+  rests_on_seat = (shadow.bottom - seat).abs() <= layout.seat_tolerance
+  shadow.top - shadow.bottom > 2 * (layout.thickness + layout.thickness_tolerance)
+    and (twice_off <= 2 * layout.seat_tolerance
+      or (2 * twice_off < layout.pitch and not rests_on_seat))
 }
 
 // A shadow is a slant if it could hide a wafer, can't be one or two on a seat, and is out of place

@@ -178,3 +178,32 @@ test "a seated pair is doubled in any layout" (other: Layout, high: Bool, thick:
   expect reading.slot == :doubled
   if size < 3 * (other.thickness - other.thickness_tolerance) { expect reading.wafer_count == 2 }
 }
+
+type SlotsClimbed = Int where 1 <= it <= 2
+type Percent = Int where 20 <= it <= 100
+type ErrorPercent = Int where -100 <= it <= 100
+
+test "a slanted wafer blocks every slot from one of its sides to the other" (
+  climbed: SlotsClimbed,
+  beam_span: Percent,
+  error: ErrorPercent,
+) {
+  other = each(
+    layout,
+    Layout { ..layout, pitch: 6_350, thickness: 725 },
+    Layout { ..layout, pitch: 4_760, thickness: 525, thickness_tolerance: 100 },
+    Layout { ..layout, pitch: 4_760, thickness: 525, seat_tolerance: 1_000 },
+  )
+  lowest = each(0, 1)
+
+  // The beam crosses the middle part of the wafer, whose sides are within tolerance of their seats.
+  low_side = other.seat(lowest) + other.seat_tolerance * error / 100
+  rise = climbed * other.pitch
+  unseen = rise * (100 - beam_span) / 200
+  shadow = Shadow {
+    bottom: Height(low_side + unseen),
+    top: Height(low_side + rise - unseen + other.thickness),
+  }
+
+  for slot in lowest..=lowest + climbed { expect other.read_slot([shadow], slot).slot.is_blocked() }
+}
