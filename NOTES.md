@@ -23,6 +23,7 @@
 - A slot is only `doubled` if two or more wafers are recorded in it. One that's blocked only by a neighbor's flat wafer or stack is `unclear`.
 - One wafer or a pair that's within its seat's tolerance is never a slant. A taller stack is, once its middle is a quarter of the pitch above where one wafer's would be, which takes at least six wafers in the default cassette.
 - A slanted wafer blocks every slot that it's in the way of, and is recorded in the lowest.
+- A shadow that's thicker than any pair could be a wafer that slants over three slots, and is in the way of all three, if its middle is within `seat_tolerance` of a seated wafer's. If it doesn't rest on that seat, less than a quarter of the pitch is near enough. So a stack of three that sits 0.3 mm low also blocks the slot below it.
 - Any other wafer or stack is recorded in the slot of the cassette whose seat is nearest to the underside of its shadow, or the lower slot on a tie.
 - A stack is recorded as the number of wafers that's nearest to its thickness, among the numbers that `thickness_tolerance` allows if there are any, and the greater on a tie. So a speck has no entry.
 - A sweep is refused whole if the beam is broken at either end, or its heights don't rise or are out of range.

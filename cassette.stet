@@ -106,7 +106,21 @@ fn Layout.floor(self, slot: Int) -> Int {
 fn Layout.ceiling(self, slot: Int) -> Int { @seat(slot + 1) - @seat_tolerance }
 
 fn Layout.is_in_the_way(self, shadow: Shadow, slot: Int) -> Bool {
-  shadow.top > @floor(slot) and shadow.bottom < @ceiling(slot)
+  (shadow.top > @floor(slot) and shadow.bottom < @ceiling(slot))
+    or @may_slant_through(shadow, slot - 1)
+    or @may_slant_through(shadow, slot + 1)
+}
+
+// The beam only crosses part of a wafer. So one that has its sides in the slots below and above
+// this one casts a thick shadow around this seat, which needn't reach either of them.
+fn Layout.may_slant_through(self, shadow: Shadow, slot: Int) -> Bool {
+  if shadow.size() <= 2 * (@thickness + @thickness_tolerance) { return false }
+  if not 0 <= slot < @slot_count { return false }
+
+  rise = Int(shadow.bottom) - @seat(slot)
+  twice_off_center = (2 * rise + shadow.size() - @thickness).abs()
+  twice_off_center <= 2 * @seat_tolerance
+    or (rise.abs() > @seat_tolerance and 2 * twice_off_center < @pitch)
 }
 
 // What the beam showed of one slot. A slanted wafer is counted in the lowest slot that it blocks,
@@ -251,7 +265,14 @@ fn Layout.wafers_in(self, shadow: Shadow) -> Int {
 
 spec fn seat_of(layout: Layout, slot: Int) -> Int { layout.first_seat + slot * layout.pitch }
 
+// The shadow is in the space that the arm needs, or the wafer that cast it could be.
 spec fn intrudes(layout: Layout, shadow: Shadow, slot: Int) -> Bool {
+  overlaps(layout, shadow, slot)
+    or is_through(layout, shadow, slot - 1)
+    or is_through(layout, shadow, slot + 1)
+}
+
+spec fn overlaps(layout: Layout, shadow: Shadow, slot: Int) -> Bool {
   thickest_pair = 2 * (layout.thickness + layout.thickness_tolerance)
   shadow.top > seat_of(layout, slot) - layout.pitch + layout.seat_tolerance + thickest_pair
     and shadow.bottom < seat_of(layout, slot) + layout.pitch - layout.seat_tolerance
@@ -312,7 +333,8 @@ spec fn is_through(layout: Layout, shadow: Shadow, slot: Int) -> Bool {
   seat = seat_of(layout, slot)
   twice_off = (shadow.bottom + shadow.top - 2 * seat - layout.thickness).abs()
   rests_on_seat = (shadow.bottom - seat).abs() <= layout.seat_tolerance
-  shadow.top - shadow.bottom > 2 * (layout.thickness + layout.thickness_tolerance)
+  0 <= slot < layout.slot_count
+    and shadow.top - shadow.bottom > 2 * (layout.thickness + layout.thickness_tolerance)
     and (twice_off <= 2 * layout.seat_tolerance
       or (2 * twice_off < layout.pitch and not rests_on_seat))
 }
