@@ -152,6 +152,16 @@ test "losing vacuum during the spin marks the wafer, at the aligner" {
   expect driver.center(0) fails Refusal.halted
 }
 
+test "a wafer isn't spun if the chuck's seal broke while the blade withdrew" {
+  var driver = Driver.start()
+  _ = driver.pick(0)
+  Robot.cause(:slip, 7)  // This call pulls the blade back, after the chuck has gripped.
+  expect driver.center(0) fails Fault.vacuum_lost
+  expect Robot.wafers[0].place == :chuck
+  expect Robot.run.calls.last()?.args.command == :retract
+  expect driver.ledger.wafers[0] == Wafer { location: :aligner, is_uncertain: true }
+}
+
 test "a chuck that won't seal halts the robot" {
   var driver = Driver.start()
   _ = driver.pick(0)
