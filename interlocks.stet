@@ -15,7 +15,7 @@ pub spec fn is_safe(command: Command) -> Bool {
     :retract => is_blade_settled()
     :release(:blade) => is_blade_out(:over) and is_seal_checked(:blade)
     :release(:chuck) => is_blade_out(:under) and is_seal_checked(:chuck)
-    :spin(_) | :turn(_) => is_blade_back() and is_holding(:chuck)
+    :spin(_) | :turn(_) => is_blade_back() and is_holding(:chuck) and is_seal_checked(:chuck)
   }
 }
 
