@@ -11,7 +11,7 @@
 ## Rules that must always hold
 1. The arm never enters a doubled or slanted slot, or any other that the beam couldn't show to be safe.
 2. The arm never places a wafer where there already is one.
-3. A wafer is only carried, spun or turned once vacuum has confirmed the grip, and is never lifted or lowered against a vacuum that still holds it.
+3. A wafer is only carried, spun or turned once vacuum has confirmed the grip, with no other move in between, and is never lifted or lowered against a vacuum that still holds it.
 4. Every wafer has exactly one recorded location. It's marked uncertain if vacuum is lost in transit, and then nothing moves.
 5. The notch never pulls a wafer off center: its samples are left out of the centering fit.
 6. A wafer that's reported as centered is centered, with its notch where it was asked for, after one spin and one pass over the samples.

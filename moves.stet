@@ -109,6 +109,7 @@ pub fn scan(sample_count: SampleCount) -> Profile {
 
   if not grip(:chuck) { fail Fault.vacuum_lost }
   run(:retract)
+  check_vacuum(:chuck)
   run(:spin(sample_count))
 
   var profile = Profile.new(sample_count)

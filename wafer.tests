@@ -146,7 +146,7 @@ test "a flawed wafer comes back on the arm as it was" {
 test "losing vacuum during the spin marks the wafer, at the aligner" {
   var driver = Driver.start()
   _ = driver.pick(0)
-  Robot.cause(each<Trouble>(:leak, :slip), each(8..18))
+  Robot.cause(each<Trouble>(:leak, :slip), each(8..19))
   expect driver.center(0) fails Fault.vacuum_lost
   expect driver.ledger.wafers[0] == Wafer { location: :aligner, is_uncertain: true }
   expect driver.center(0) fails Refusal.halted
@@ -228,7 +228,7 @@ test "a batch doesn't start with a wafer on the arm" {
 
 test "a fault in a batch still reports the wafers that were finished" {
   var driver = Driver.start()
-  Robot.cause(:slip, 43)  // The first wafer takes 40 calls, and the next is gripped 3 later.
+  Robot.cause(:slip, 44)  // The first wafer takes 41 calls, and the next is gripped 3 later.
   expect driver.center_all(0) fails Interrupted { fault: :vacuum_lost, placements: [_] }
   expect driver.ledger.uncertain_wafer() == 4
   expect driver.center_all(0) fails Refusal.halted

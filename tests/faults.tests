@@ -101,7 +101,7 @@ fn put_right(edit driver: Driver, edit simulator: Simulator) {
 }
 
 const batch: [Load; 6] = [:good(-300), :pair(250), :flawed, :warped, :slant, :nothing]
-const calls_in_batch = 71
+const calls_in_batch = 73
 
 test "the batch below takes as many calls as are tried" {
   var simulator = simulator_with(batch)
