@@ -78,9 +78,22 @@ test "a flat wafer is counted in its own slot until it's far enough off to be a 
   expect counts([17_500, 18_275]) == [1, 0, 0, 0]
 }
 
-test "a pair that's beyond the seat's tolerance is taken for a slant" {
-  expect slots([19_400, 20_950]) == [:slanted, :slanted, :empty, :empty]
-  expect counts([19_400, 20_950]) == [1, 0, 0, 0]
+test "a pair that's beyond the seat's tolerance is still doubled, in its own slot" {
+  expect slots([19_400, 20_950]) == [:unclear, :doubled, :empty, :empty]
+  expect counts([19_400, 20_950]) == [0, 2, 0, 0]
+  expect slots([20_600, 22_150]) == [:empty, :doubled, :empty, :empty]
+  expect counts([20_600, 22_150]) == [0, 2, 0, 0]
+}
+
+test "a low wafer whose bow thickens its shadow is counted in its own slot" {
+  edges: List<Height> = [10_000, 10_775, 19_400, 20_400]
+  expect slots(edges) == [:unclear, :unclear, :empty, :empty]
+  expect counts(edges) == [1, 1, 0, 0]
+}
+
+test "a taller stack that's beyond the seat's tolerance is taken for a slant" {
+  expect slots([19_400, 21_725]) == [:slanted, :slanted, :slanted, :empty]
+  expect counts([19_400, 21_725]) == [1, 0, 0, 0]
 }
 
 test "a speck blocks the slots that it's in the way of, but isn't a wafer" {

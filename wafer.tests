@@ -321,6 +321,14 @@ test "a cassette that sits low has each wafer recorded in its own slot" {
   expect_map(edges, List.filled(25, Slot.unclear), List.filled_by(25, n => Size(n)))
 }
 
+test "a cassette that sits low has both wafers of a pair recorded in their own slot" {
+  expect_map(
+    [43_400, 44_175, 53_400, 54_950, 63_400, 64_175],
+    [:unclear, :doubled, :unclear],
+    [0, 1, 1, 2],
+  )
+}
+
 test "a halt ends in a cassette that has a low wafer" {
   Robot.wafers = List.filled_by(3, slot => simulator.Wafer { place: :slot(slot) })
   latch_next(one_bowed)
