@@ -161,13 +161,13 @@ pub fn Layout.read_slot(self, shadows: [Shadow], slot: Int) -> Reading {
   claim (result.slot is :doubled) == (result.wafer_count >= 2 and not has_slant)
   claim (result.slot is :slanted) == has_slant
 
-  // A seated pair is doubled, unless a slant is there too. By itself it's recorded as two wafers,
-  // if the tolerance tells it from three.
-  claim if shadows.any(shadow => is_seated_pair(self, shadow, slot)) {
+  // Whether a pair sits high or low, it's doubled, unless a slant is there too. By itself it's
+  // recorded as two wafers, if the tolerance tells it from three.
+  claim if shadows.any(shadow => is_pair_in(self, shadow, slot)) {
     result.wafer_count >= 2 and (result.slot is :doubled or has_slant)
   }
 
-  claim if seen.size == 1 and is_seated_pair(self, seen[0], slot) {
+  claim if seen.size == 1 and is_pair_in(self, seen[0], slot) {
     result.slot is :doubled and (result.wafer_count == 2 or could_be(self, seen[0], 3))
   }
 
@@ -183,7 +183,7 @@ pub fn Layout.read_slot(self, shadows: [Shadow], slot: Int) -> Reading {
   prove near == seen
   proof pair_adds_two(self, seen, slot)
   prove every shadow in shadows {
-    if is_seated_pair(self, shadow, slot) { seen.has(shadow) }
+    if is_pair_in(self, shadow, slot) { seen.has(shadow) }
   }
 
   if near.any(shadow => @is_slanted(shadow)) { return Reading { slot: :slanted, wafer_count } }
@@ -313,9 +313,9 @@ spec fn is_best_count(layout: Layout, shadow: Shadow, count: Int) -> Bool {
   }
 }
 
-// The shadow is on this slot's seat, and as thick as two wafers.
-spec fn is_seated_pair(layout: Layout, shadow: Shadow, slot: Int) -> Bool {
-  is_pair(layout, shadow, slot) and could_be(layout, shadow, 2)
+// The shadow is as thick as two wafers, and is on this slot's seat or near it.
+spec fn is_pair_in(layout: Layout, shadow: Shadow, slot: Int) -> Bool {
+  could_be(layout, shadow, 2) and (is_pair(layout, shadow, slot) or is_near(layout, shadow, slot))
 }
 
 // The shadow covers the middle of a wafer that has one side in this slot and one in the next, above
@@ -399,11 +399,14 @@ spec fn is_nearest(layout: Layout, shadow: Shadow, slot: Int) -> Bool {
   }
 }
 
-// The shadow is as thick as one wafer, and both of its faces are less than a quarter of the pitch
-// above or below where they'd be on this slot's seat.
 spec fn is_wafer_in(layout: Layout, shadow: Shadow, slot: Int) -> Bool {
-  (shadow.top - shadow.bottom - layout.thickness).abs() <= layout.thickness_tolerance
-    and 4 * (shadow.bottom - seat_of(layout, slot)).abs() < layout.pitch
+  could_be(layout, shadow, 1) and is_near(layout, shadow, slot)
+}
+
+// Both faces of the shadow are less than a quarter of the pitch above or below where one wafer's
+// would be on this slot's seat.
+spec fn is_near(layout: Layout, shadow: Shadow, slot: Int) -> Bool {
+  4 * (shadow.bottom - seat_of(layout, slot)).abs() < layout.pitch
     and 4 * (shadow.top - layout.thickness - seat_of(layout, slot)).abs() < layout.pitch
 }
 
@@ -417,10 +420,10 @@ pub proof fn counts_once(layout: Layout, shadow: Shadow, own: Int, slot: Int) {
   claim share(layout, shadow, slot) == if slot == own { 1 } else { 0 }
 }
 
-// A seated pair is no slant, and counts in its own slot and never in another.
+// Nor is a pair a slant, and it too counts in its own slot and never in another.
 pub proof fn pair_counts_twice(layout: Layout, shadow: Shadow, own: Int, slot: Int) {
   require 0 <= own < layout.slot_count and 0 <= slot < layout.slot_count
-  require is_seated_pair(layout, shadow, own)
+  require is_pair_in(layout, shadow, own)
 
   spec count = share(layout, shadow, slot)
   claim not is_slant(layout, shadow)
@@ -446,15 +449,15 @@ proof fn pair_adds_two(layout: Layout, shadows: [Shadow], slot: Int) {
 
   spec total = shadows.sum(shadow => share(layout, shadow, slot))
   claim every shadow in shadows {
-    if is_seated_pair(layout, shadow, slot) { total >= 2 }
+    if is_pair_in(layout, shadow, slot) { total >= 2 }
   }
 
-  claim if shadows.size == 1 and is_seated_pair(layout, shadows[0], slot) {
+  claim if shadows.size == 1 and is_pair_in(layout, shadows[0], slot) {
     total == 2 or could_be(layout, shadows[0], 3)
   }
 
   prove every shadow in shadows {
-    if is_seated_pair(layout, shadow, slot) { share(layout, shadow, slot) >= 2 }
+    if is_pair_in(layout, shadow, slot) { share(layout, shadow, slot) >= 2 }
   }
 }
 

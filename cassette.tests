@@ -136,7 +136,15 @@ type Sag = Int where -2_424 <= it <= 2_424
 type SeatError = Int where -500 <= it <= 500
 type Thickness = Int where 625 <= it <= 925
 type StackSize = Int where 2 <= it <= 5
-type Load = nothing | flat(Sag, Thickness) | stack(SeatError, StackSize)
+
+// The same for a pair, whose top comes nearer to the slot above.
+type PairSag = Int where -2_499 <= it <= 1_424
+
+type Load =
+  | nothing
+  | flat(Sag, Thickness)
+  | pair(PairSag, Thickness, Thickness)
+  | stack(SeatError, StackSize)
 
 test "each slot is counted as it was loaded, and is only doubled if it has a stack" (
   loads: [Load; 4],
@@ -146,6 +154,7 @@ test "each slot is counted as it was loaded, and is only doubled if it has a sta
     (offset, size, count): (Int, Int, Size) = match load {
       :nothing => (0, 0, 0)
       :flat(sag, thickness) => (sag, thickness, 1)
+      :pair(sag, lower, upper) => (sag, lower + upper, 2)
       :stack(error, count) => (error, count * 775, count)
     }
 
