@@ -5,7 +5,7 @@
 - **What does the robot do after it loses a wafer?** SPEC.md only says to mark it uncertain. The driver also stops, since the wafer could be lying in the arm's way, until a person says where it is.
 - **Where does a centered wafer go?** SPEC.md names one cassette and no other station, so it goes back to that cassette.
 - **Does the robot have any sensor for a wafer on the blade but vacuum?** The driver assumes not. So it can't notice a warped wafer, which never seals, staying on the blade, or being there when it starts.
-- **Should a stack that's off its seat still count as a slant?** A shadow that's thicker than one wafer and beyond the seat's tolerance is taken for one slanted wafer, as is any wafer that's a quarter of the pitch off its seat. So a pair that sits 0.6 mm low is recorded as one wafer in the slot below, and both slots are `slanted`.
+- **Should a tall stack that's off its seat count as a slant?** A shadow that's thicker than any pair and beyond the seat's tolerance is taken for one slanted wafer, as is any wafer or pair whose middle is a quarter of the pitch out of place. So a stack of three that sits 0.6 mm low is recorded as one wafer in the slot below, and three slots are `slanted`. A wafer that slants over those slots can cast the very same shadow.
 - **How close to the wanted angle does the notch have to be?** SPEC.md gives no tolerance. A dent right beside the notch is taken for part of it, even if it's within `roundness`. One that's 95 µm deep and a degree wide has moved a standard notch by 0.2°, and a faint one by 0.5°, and the wafer was still reported as centered. A smaller `roundness` refuses such wafers.
 
 ## Rules that must always hold
@@ -16,7 +16,7 @@
 5. The notch never pulls a wafer off center: its samples are left out of the centering fit.
 6. A wafer that's reported as centered is centered, with its notch where it was asked for, after one spin and one pass over the samples.
 7. A wafer that lies flat is recorded once, in the slot that it's in, whether it sits high or low.
-8. A slot with one wafer in it is never called doubled. A pair on its seat always is, unless a slant is in the way too.
+8. A slot with one wafer in it is never called doubled. A pair that lies flat always is, unless a slant is in the way too.
 
 ## Other rules
 - A slot is `unclear`, and blocked, if its shadow is neither a flat wafer, a stack nor a slant, or if anything is in the gap above or below it. So a stack of three blocks the slot above it too.

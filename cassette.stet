@@ -114,8 +114,7 @@ fn Layout.is_in_the_way(self, shadow: Shadow, slot: Int) -> Bool {
 // The beam only crosses part of a wafer. So one that has its sides in the slots below and above
 // this one casts a thick shadow around this seat, which needn't reach either of them.
 fn Layout.may_slant_through(self, shadow: Shadow, slot: Int) -> Bool {
-  if shadow.size() <= 2 * (@thickness + @thickness_tolerance) { return false }
-  if not 0 <= slot < @slot_count { return false }
+  if not @is_thicker_than_a_pair(shadow) or not 0 <= slot < @slot_count { return false }
 
   rise = Int(shadow.bottom) - @seat(slot)
   twice_off_center = (2 * rise + shadow.size() - @thickness).abs()
@@ -212,13 +211,17 @@ fn Layout.has_nearest_seat(self, slot: Int, height: Height) -> Bool {
 
 fn Shadow.size(self) -> Int { Int(@top) - @bottom }
 
+fn Layout.is_thicker_than_a_pair(self, shadow: Shadow) -> Bool {
+  shadow.size() > 2 * (@thickness + @thickness_tolerance)
+}
+
 fn Layout.is_flat(self, shadow: Shadow, slot: Int) -> Bool {
   (Int(shadow.bottom) - @seat(slot)).abs() <= @seat_tolerance
     and (shadow.size() - @thickness).abs() <= @thickness_tolerance
 }
 
-// A wafer with its sides in different slots casts a shadow that's between seats, or too thick, or
-// both. A stack is too thick as well, but it starts at a seat.
+// A wafer with its sides in different slots casts a shadow that's between seats, or too thick for a
+// pair, or both. A tall stack is too thick as well, but it starts at a seat.
 fn Layout.is_slanted(self, shadow: Shadow) -> Bool {
   claim result == is_slant(self, shadow)
 
@@ -226,12 +229,11 @@ fn Layout.is_slanted(self, shadow: Shadow) -> Bool {
 
   // Where the seats are close together, even a seated pair can reach a quarter of the way up.
   is_seated = @distance_to_a_seat(shadow.bottom) <= @seat_tolerance
-  if is_seated and shadow.size() <= 2 * (@thickness + @thickness_tolerance) { return false }
+  if is_seated and not @is_thicker_than_a_pair(shadow) { return false }
 
   underside_at_middle = Int(shadow.bottom) + (shadow.size() - @thickness) / 2
-  is_thick = shadow.size() > @thickness + @thickness_tolerance
   @distance_to_a_seat(underside_at_middle) * 4 >= @pitch
-    or (is_thick and not is_seated)
+    or (@is_thicker_than_a_pair(shadow) and not is_seated)
     or shadow.size() >= @pitch
 }
 
@@ -340,7 +342,7 @@ spec fn is_through(layout: Layout, shadow: Shadow, slot: Int) -> Bool {
 }
 
 // A shadow is a slant if it could hide a wafer, can't be one or two on a seat, and is out of place
-// or too thick. The seats are taken to go on past both ends of the cassette.
+// or too thick for a pair. The seats are taken to go on past both ends of the cassette.
 spec fn is_slant(layout: Layout, shadow: Shadow) -> Bool {
   size = shadow.top - shadow.bottom
   thickest = layout.thickness + layout.thickness_tolerance
@@ -357,7 +359,7 @@ spec fn is_slant(layout: Layout, shadow: Shadow) -> Bool {
     and if is_seated {
       size > 2 * thickest and (is_between_seats or size >= layout.pitch)
     } else {
-      size > thickest or is_between_seats
+      size > 2 * thickest or is_between_seats
     }
 }
 
