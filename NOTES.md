@@ -4,9 +4,11 @@
 - **Can someone reach into the cassette after it's mapped?** SPEC.md names no door switch, so the driver takes it that nobody does. After any work by hand, the program has to map the cassette again.
 - **What does the robot do after it loses a wafer?** SPEC.md only says to mark it uncertain. The driver also stops, since the wafer could be lying in the arm's way, until a person says where it is.
 - **Where does a centered wafer go?** SPEC.md names one cassette and no other station, so it goes back to that cassette.
-- **Does the robot have any sensor for a wafer on the blade but vacuum?** The driver assumes not. So it can't notice a warped wafer, which never seals, staying on the blade, or being there when it starts.
+- **Does the robot have any sensor for a wafer on the blade but vacuum?** The driver assumes not. So it can't notice a warped wafer, which never seals, staying on the blade, or being on the blade or the chuck when it starts or recovers. It would then pull the blade back with that wafer loose on it, or set the next wafer down on top of it. A person has to see that both are bare.
 - **Should a tall stack that's off its seat count as a slant?** A shadow that's thicker than any pair and beyond the seat's tolerance is taken for one slanted wafer, as is any wafer or pair whose middle is a quarter of the pitch out of place. So a stack of three that sits 0.6 mm low is recorded as one wafer in the slot below, and three slots are `slanted`. A wafer that slants over those slots can cast the very same shadow.
-- **How close to the wanted angle does the notch have to be?** SPEC.md gives no tolerance. A dent right beside the notch is taken for part of it, even if it's within `roundness`. One that's 95 µm deep and a degree wide has moved a standard notch by 0.2°, and a faint one by 0.5°, and the wafer was still reported as centered. A smaller `roundness` refuses such wafers.
+- **How much of a wafer does the beam cross, and how far can one slant?** The driver takes it that the beam crosses the middle, and that a wafer slants over two slots or three. Over four, the outer two can be left unblocked. So they can over three, if the beam crosses so little that the shadow passes for a pair, which is under about 6% of the wafer in the default cassette. With the beam's span in `Layout`, the driver could work out where each slant ends.
+- **Is a shadow that's too thick for one wafer and too thin for two a pair?** It's counted as the nearer, so with the defaults, one wafer whose shadow is 1,163 to 1,249 µm thick is called doubled, despite rule 8. Counting it as one would lose a wafer of a pair that's too thin.
+- **How close to the wanted angle does the notch have to be?** SPEC.md gives no tolerance. A chip or a dent beside the notch is taken for part of it, and the wafer is still reported as centered, despite rule 6. On a 300 mm wafer, a chip that's 1 mm deep has moved a standard notch by 1.2°, and one that's 2 mm deep by 1.4°. A dent that's within `roundness`, at 95 µm deep and a degree wide, has moved it by 0.3°, and a faint notch by 0.8°. To refuse such wafers, `Shape` would have to give the notch's outline, and the driver would compare the dip with it.
 
 ## Rules that must always hold
 1. The arm never enters a doubled or slanted slot, or any other that the beam couldn't show to be safe.
@@ -32,7 +34,7 @@
 - A spin with too few or too many samples is a fault, since the chuck's angle is then in doubt.
 - A wafer that's too far off center, is the wrong size, has no notch or has a bad edge goes back uncorrected. Flats aren't supported, and are refused as flaws.
 - A wafer whose edge has a ripple that outweighs its notch is refused as a bad edge, even if the ripple is within `roundness`.
-- A chip within about a degree of the notch can't be told from it. It's left out of the centering fit, but shifts the notch's angle.
+- A chip near the notch isn't told from it, as far as about 2.4° away on a 300 mm wafer, which is more than `notch_width`. It's left out of the centering fit, but shifts the notch's angle.
 - A turn needs at least 1,440 samples, and a 450 mm wafer needs more for its notch to be seen every time.
 - `recover` refuses if anything else in the cassette has changed, even for the better. Start a new driver then, which numbers the wafers afresh.
 - The driver sets no time limits. The port's provider does, or the caller's deadline.

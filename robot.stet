@@ -41,6 +41,7 @@ pub port Robot {
   check_vacuum(holder: Holder) within forever -> held | lost | fault
 
   // Waits for more of the spin's samples. Once all have been read and the chuck has stopped, where
-  // it started, this returns an empty list.
+  // it started, this returns an empty list. A fault can leave samples unread, so each spin has to
+  // drop any that are left from the one before.
   read_edge() within forever -> samples(List<Sample>) | fault
 }
