@@ -1,13 +1,7 @@
 # Notes
 
 ## Open questions
-- **Can someone reach into the cassette after it's mapped?** SPEC.md names no door switch, so the driver takes it that nobody does. After any work by hand, the program has to map the cassette again.
-- **What does the robot do after it loses a wafer?** SPEC.md only says to mark it uncertain. The driver also stops, since the wafer could be lying in the arm's way, until a person says where it is.
-- **Where does a centered wafer go?** SPEC.md names one cassette and no other station, so it goes back to that cassette.
-- **Does the robot have any sensor for a wafer on the blade but vacuum?** The driver assumes not. So it can't notice a warped wafer, which never seals, staying on the blade, or being on the blade or the chuck when it starts or recovers. It would then pull the blade back with that wafer loose on it, or set the next wafer down on top of it. A person has to see that both are bare.
-- **Should a tall stack that's off its seat count as a slant?** A shadow that's thicker than any pair and beyond the seat's tolerance is taken for one slanted wafer, as is any wafer or pair whose middle is a quarter of the pitch out of place. So a stack of three that sits 0.6 mm low is recorded as one wafer in the slot below, and three slots are `slanted`. A wafer that slants over those slots can cast the very same shadow.
 - **How much of a wafer does the beam cross, and how far can one slant?** The driver takes it that the beam crosses the middle, and that a wafer slants over two slots or three. Over four, the outer two can be left unblocked. So they can over three, if the beam crosses so little that the shadow passes for a pair, which is under about 6% of the wafer in the default cassette. With the beam's span in `Layout`, the driver could work out where each slant ends.
-- **Is a shadow that's too thick for one wafer and too thin for two a pair?** It's counted as the nearer, so with the defaults, one wafer whose shadow is 1,163 to 1,249 µm thick is called doubled, despite rule 8. Counting it as one would lose a wafer of a pair that's too thin.
 - **How close to the wanted angle does the notch have to be?** SPEC.md gives no tolerance. A chip or a dent beside the notch is taken for part of it, and the wafer is still reported as centered, despite rule 6. On a 300 mm wafer, a chip that's 1 mm deep has moved a standard notch by 1.2°, and one that's 2 mm deep by 1.4°. A dent that's within `roundness`, at 95 µm deep and a degree wide, has moved it by 0.3°, and a faint notch by 0.8°. To refuse such wafers, `Shape` would have to give the notch's outline, and the driver would compare the dip with it.
 
 ## Rules that must always hold
@@ -17,10 +11,16 @@
 4. Every wafer has exactly one recorded location. It's marked uncertain if vacuum is lost in transit, and then nothing moves.
 5. The notch never pulls a wafer off center: its samples are left out of the centering fit.
 6. A wafer that's reported as centered is centered, with its notch where it was asked for, after one spin and one pass over the samples.
-7. A wafer that lies flat is recorded once, in the slot that it's in, whether it sits high or low.
-8. A slot with one wafer in it is never called doubled. A pair that lies flat always is, unless a slant is in the way too.
+7. A wafer of an allowed thickness that lies flat is recorded once, in the slot that it's in, whether it sits high or low.
+8. A slot with one wafer of an allowed thickness in it is never called doubled. A pair of such wafers that lies flat always is, unless a slant is in the way too.
 
 ## Other rules
+- Nobody reaches into a mapped cassette. After any work by hand, the program has to map it again.
+- A lost wafer halts the robot, since it could be lying in the arm's way, until a person says where it is.
+- A centered wafer goes back to its cassette.
+- Vacuum is the only sensor on the blade and the chuck. A warped wafer never seals, so a person has to see that both are bare before `start` or `recover`.
+- A tall stack that's off its seat counts as one slant, which can cast the very same shadow. So a stack of three that sits 0.6 mm low is recorded as one wafer in the slot below, and three slots are `slanted`.
+- A shadow between one wafer and two counts as the nearer. With the defaults, that's two from 1,163 µm.
 - A slot is `unclear`, and blocked, if its shadow is neither a flat wafer, a stack nor a slant, or if anything is in the gap above or below it. So a stack of three blocks the slot above it too.
 - A slot is only `doubled` if two or more wafers are recorded in it. One that's blocked only by a neighbor's flat wafer or stack is `unclear`.
 - One wafer or a pair that's within its seat's tolerance is never a slant. A taller stack is, once its middle is a quarter of the pitch above where one wafer's would be, which takes at least six wafers in the default cassette.
