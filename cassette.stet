@@ -7,6 +7,10 @@ pub module
 pub type Height = i32
 pub type Length = Int where 0 <= it < 1 << 31
 
+// How much of a wafer the beam crosses, as a percentage of its width. The beam crosses the middle,
+// and so sees that share of a slanted wafer's rise.
+pub type BeamSpan = Int where 10 <= it <= 100
+
 // The defaults are for a cassette of 25 wafers of 300 mm.
 //
 // The `where` keeps one wafer from passing for none or for two, leaves a gap above a doubled pair
@@ -18,6 +22,7 @@ pub data Layout {
   thickness: Length = 775,       // of one wafer's shadow
   seat_tolerance: Length = 500,  // how far a good wafer may be above or below its seat
   thickness_tolerance: Length = 150,
+  beam_span: BeamSpan = 20,
 }
   where slot_count >= 1
     and 3 * thickness_tolerance < thickness

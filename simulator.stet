@@ -10,7 +10,7 @@ import ./disk { Disk }
 import ./profile { Sample }
 import ./robot { Command, Holder, Level, Robot, Station }
 
-// A wafer that's `across` a slot has its other side in the slot above.
+// A wafer that's `across` a slot has its lower side there, and its upper side `climb` slots higher.
 pub type Place = slot(Size) | across(Size) | blade | chuck | floor
 
 pub data Wafer {
@@ -21,7 +21,11 @@ pub data Wafer {
   // How far above its seat it lies in any slot, in micrometers, or below if this is negative. A
   // stack lies where the first of its wafers would.
   rise: F64 = 0.0,
+
+  climb: Climb = 1,  // This only matters while it's `across` a slot.
 }
+
+pub type Climb = Size where it >= 1
 
 pub type Trouble =
   | stall         // the call answers `fault`, having done nothing
@@ -184,7 +188,9 @@ fn Simulator.check_reach(self, station: Station, level: Level) {
   if @reach is not none { panic("the arm moved with the blade extended") }
   if station is :slot(slot) {
     if slot >= @layout.slot_count { panic("the arm hit the cassette's frame") }
-    if @wafers.any(wafer => wafer.place is :across(lower) and lower <= slot <= lower + 1) {
+    if @wafers.any(
+      wafer => wafer.place is :across(lower) and lower <= slot <= lower + wafer.climb
+    ) {
       panic("the arm entered a slanted slot")
     }
 
@@ -265,9 +271,6 @@ fn Simulator.sample(edit self, on_chuck: Disk?, k: Int) -> Sample {
   Sample(reading.round().to_int_clamped(-32_768, 32_767))
 }
 
-// The beam crosses this share of a wafer's width, and so sees that share of a slanted one's rise.
-const beam_span = 0.2
-
 fn Simulator.latch(edit self, from: Height, to: Height) -> Sweep {
   var shadows = List<(F64, F64)>(), stacked = Map<Int, F64>()
   for wafer in @wafers {
@@ -279,9 +282,9 @@ fn Simulator.latch(edit self, from: Height, to: Height) -> Sweep {
         bottom += thickness
       }
       :across(slot) => {
-        (seat, half_pitch) = (F64(@layout.seat(slot)), F64(@layout.pitch) / 2.0)
-        bottom = seat + half_pitch * (1.0 - beam_span)
-        shadows.push((bottom, seat + half_pitch * (1.0 + beam_span) + thickness))
+        (lower, upper) = (F64(@layout.seat(slot)), F64(@layout.seat(slot + wafer.climb)))
+        unseen = (upper - lower) * F64(100 - @layout.beam_span) / 200.0
+        shadows.push((lower + unseen, upper - unseen + thickness))
       }
       :blade | :chuck | :floor => {}
     }

@@ -32,6 +32,13 @@ test "the beam sees a wafer or a pair that sits high or low" with Robot = loaded
   expect Robot.sweep(40_000, 60_000) == :swept(Sweep { edges: [46_000, 46_775, 53_700, 55_250] })
 }
 
+test "the beam sees its own share of a slanted wafer's rise" with Robot = loaded() {
+  Robot.wafers = [Wafer { place: :across(0), climb: 3 }]
+  expect Robot.sweep(40_000, 90_000) == :swept(Sweep { edges: [56_000, 62_775] })
+  Robot.layout.beam_span = 100
+  expect Robot.sweep(40_000, 90_000) == :swept(Sweep { edges: [44_000, 74_775] })
+}
+
 test "a wafer keeps its offset from the blade to the chuck, and turns with it"
     with Robot = loaded() {
   pick_first()
@@ -78,6 +85,12 @@ test "a move that would break a wafer panics" {
   )
 
   expect_only_last_panics(loaded(), commands)
+}
+
+test "the arm hits a steep slant in any slot from one of its sides to the other" {
+  simulator = Simulator.new([Wafer { place: :across(1), climb: 3 }])
+  obey_all(simulator, [:reach(:slot(each<Size>(0, 5)), :under, Offset {})])
+  expect_only_last_panics(simulator, [:reach(:slot(each<Size>(1, 2, 3, 4)), :under, Offset {})])
 }
 
 fn expect_only_last_panics(simulator: Simulator, commands: [Command]) {
