@@ -353,3 +353,47 @@ test "nothing is placed in a slot that holds the high side of a steep slant" {
   _ = driver.pick(0)
   expect driver.place(each(2, 3, 4)) fails Refusal.slot_blocked
 }
+
+const six_slots = Layout { slot_count: 6 }
+
+test "nothing is placed in a slot that a wafer slants over, though its shadow is far from it" {
+  Robot.layout = six_slots
+  Robot.beam_noise = 0.0
+  Robot.wafers = [
+    simulator.Wafer { place: :across(0), climb: 3 },
+    simulator.Wafer { place: :slot(5) },
+  ]
+  var driver = Driver.start(Setup { layout: six_slots })
+  expect Robot.sweep.calls[0].result
+    == :swept(cassette.Sweep { edges: [56_000, 62_775, 94_000, 94_775] })
+  expect driver.ledger.slots() == [:slanted, :slanted, :slanted, :slanted, :empty, :single]
+  expect driver.ledger.wafers == [at_rest(:slot(0)), at_rest(:slot(5))]
+
+  _ = driver.pick(5)
+  calls = Robot.call_count
+  expect driver.place(each(0, 3)) fails Refusal.slot_blocked
+  expect Robot.call_count == calls
+  driver.place(4)
+  expect Robot.wafers[1].place == :slot(4)
+}
+
+fn expect_six(layout: Layout, edges: [cassette.Height], slots: [Slot], homes: [Size]) {
+  latch_next(edges)
+  ledger = Driver.start(Setup { layout }).ledger
+  expect ledger.slots() == slots + List.filled(6 - slots.size, Slot.empty)
+  expect ledger.wafers == homes.map(slot => at_rest(:slot(slot)))
+}
+
+test "a wafer that slants over five slots blocks them all, and is recorded in the lowest" {
+  expect_six(six_slots, [60_000, 68_775], List.filled(5, Slot.slanted), [0])
+}
+
+test "the same shadow is a gentler slant if the beam crosses more of the wafer" {
+  wide = Layout { ..six_slots, beam_span: 60 }
+  expect_six(wide, [56_000, 62_775], [:empty, :slanted, :slanted], [1])
+}
+
+test "a gentle slant and a seated stack block only their own slots" {
+  expect_six(six_slots, [58_000, 60_775], [:empty, :slanted, :slanted], [1])
+  expect_six(six_slots, [54_000, 56_325], [:empty, :doubled], [1, 1, 1])
+}
