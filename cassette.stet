@@ -450,6 +450,62 @@ pub proof fn cross_slotted_is_slant(layout: Layout, shadow: Shadow, lower: Int) 
   claim intrudes(layout, shadow, lower) and intrudes(layout, shadow, lower + 1)
 }
 
+// A slanted wafer as it really lies, with the heights of its underside at its two sides.
+pub data Slant { lower: Height, upper: Height, thickness: Length } where lower <= upper
+
+// The wafer is of an allowed thickness, and the shadow has the same middle, and takes in the beam's
+// share of its rise.
+spec fn could_cast(layout: Layout, wafer: Slant, shadow: Shadow) -> Bool {
+  (wafer.thickness - layout.thickness).abs() <= layout.thickness_tolerance
+    and shadow.bottom + shadow.top == wafer.lower + wafer.upper + wafer.thickness
+    and 100 * (shadow.top - shadow.bottom - wafer.thickness)
+      >= layout.beam_span * (wafer.upper - wafer.lower)
+}
+
+// No seat of the cassette is nearer to a side at this height. On a tie, that's true of both slots.
+spec fn holds(layout: Layout, slot: Int, side: Int) -> Bool {
+  0 <= slot < layout.slot_count and every other in 0..layout.slot_count {
+    (side - seat_of(layout, slot)).abs() <= (side - seat_of(layout, other)).abs()
+  }
+}
+
+// Whichever wafer cast a slant's shadow, each slot from one of its sides to the other is slanted.
+pub proof fn slant_blocks_from_side_to_side(
+  layout: Layout,
+  shadows: [Shadow],
+  shadow: Shadow,
+  wafer: Slant,
+  lowest: Int,
+  highest: Int,
+) {
+  require shadows.has(shadow) and is_swept(layout, shadow) and is_slant(layout, shadow)
+  require could_cast(layout, wafer, shadow)
+  require holds(layout, lowest, wafer.lower) and holds(layout, highest, wafer.upper)
+
+  claim every slot in lowest..=highest { layout.read_slot(shadows, slot).slot is :slanted }
+}
+
+// If a wafer rests on the seats of two slots, the sweep sees it, and the arm stays out of those
+// slots and all between them, whatever its shadow is taken for. With a looser `seat_tolerance`, a
+// wafer that's across two slots could look like one or two that lie flat.
+pub proof fn no_slant_is_entered(
+  layout: Layout,
+  shadows: [Shadow],
+  shadow: Shadow,
+  wafer: Slant,
+  lowest: Int,
+  highest: Int,
+) {
+  require 4 * layout.seat_tolerance + 2 * layout.thickness <= layout.pitch
+  require 0 <= lowest < highest < layout.slot_count
+  require (wafer.lower - seat_of(layout, lowest)).abs() <= layout.seat_tolerance
+  require (wafer.upper - seat_of(layout, highest)).abs() <= layout.seat_tolerance
+  require shadows.has(shadow) and could_cast(layout, wafer, shadow)
+
+  claim if shadow.bottom >= wafer.lower { is_swept(layout, shadow) }
+  claim every slot in lowest..=highest { layout.read_slot(shadows, slot).slot.is_blocked() }
+}
+
 // No share is negative, so a pair's wafers are counted whatever else is there.
 proof fn pair_adds_two(layout: Layout, shadows: [Shadow], slot: Int) {
   require 0 <= slot < layout.slot_count

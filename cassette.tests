@@ -229,3 +229,28 @@ test "a slanted wafer blocks every slot from one of its sides to the other" (
 
   for slot in lowest..=lowest + climbed { expect other.read_slot([shadow], slot).slot.is_blocked() }
 }
+
+type Climb = Int where 1 <= it <= 7
+
+test "a wafer that rests in two slots blocks just those and the ones between, with any beam" (
+  climb: Climb,
+  beam_span: BeamSpan,
+  errors: [ErrorPercent; 3],
+) {
+  other = each(
+    Layout { slot_count: 10, beam_span },
+    Layout { slot_count: 10, beam_span, pitch: 6_350, thickness: 725 },
+    Layout { slot_count: 10, beam_span, pitch: 4_760, thickness: 525, thickness_tolerance: 100 },
+  )
+  lowest = each(0, 2)
+
+  lower = other.seat(lowest) + other.seat_tolerance * errors[0] / 100
+  upper = other.seat(lowest + climb) + other.seat_tolerance * errors[1] / 100
+  thickness = other.thickness + other.thickness_tolerance * errors[2] / 100
+  unseen = (upper - lower) * (100 - beam_span) / 200
+  shadows =
+    other.shadows(Sweep { edges: [Height(lower + unseen), Height(upper - unseen + thickness)] })
+  for slot in 0..10 {
+    expect other.read_slot(shadows, slot).slot.is_blocked() == (lowest <= slot <= lowest + climb)
+  }
+}
