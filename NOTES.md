@@ -1,7 +1,6 @@
 # Notes
 
 ## Open questions
-- **How much of a wafer does the beam cross, and how far can one slant?** The driver takes it that the beam crosses the middle, and that a wafer slants over two slots or three. Over four, the outer two can be left unblocked. So they can over three, if the beam crosses so little that the shadow passes for a pair, which is under about 6% of the wafer in the default cassette. With the beam's span in `Layout`, the driver could work out where each slant ends.
 - **How close to the wanted angle does the notch have to be?** SPEC.md gives no tolerance. A chip or a dent beside the notch is taken for part of it, and the wafer is still reported as centered, despite rule 6. On a 300 mm wafer, a chip that's 1 mm deep has moved a standard notch by 1.2°, and one that's 2 mm deep by 1.4°. A dent that's within `roundness`, at 95 µm deep and a degree wide, has moved it by 0.3°, and a faint notch by 0.8°. To refuse such wafers, `Shape` would have to give the notch's outline, and the driver would compare the dip with it.
 
 ## Rules that must always hold
@@ -13,6 +12,7 @@
 6. A wafer that's reported as centered is centered, with its notch where it was asked for, after one spin and one pass over the samples.
 7. A wafer of an allowed thickness that lies flat is recorded once, in the slot that it's in, whether it sits high or low.
 8. A slot with one wafer of an allowed thickness in it is never called doubled. A pair of such wafers that lies flat always is, unless a slant is in the way too.
+9. The arm never enters a slot that holds either side of a slanted wafer, or that lies between them.
 
 ## Other rules
 - Nobody reaches into a mapped cassette. After any work by hand, the program has to map it again.
@@ -24,7 +24,8 @@
 - A slot is `unclear`, and blocked, if its shadow is neither a flat wafer, a stack nor a slant, or if anything is in the gap above or below it. So a stack of three blocks the slot above it too.
 - A slot is only `doubled` if two or more wafers are recorded in it. One that's blocked only by a neighbor's flat wafer or stack is `unclear`.
 - One wafer or a pair that's within its seat's tolerance is never a slant. A taller stack is, once its middle is a quarter of the pitch above where one wafer's would be, which takes at least six wafers in the default cassette.
-- A slanted wafer blocks every slot that it's in the way of, and is recorded in the lowest.
+- The beam crosses the middle of a wafer, over `beam_span` percent of its width, and sees that share of a slanted wafer's rise. That's a whole number from 10 to 100, and 20 by default.
+- A slant blocks every slot from the one that holds its lower side to the one that holds its upper side, for a wafer of any allowed thickness, and any other that its shadow is in the way of. A side is in the slot whose seat is nearest to its underside, or the outer one on a tie. It's recorded once, in the lowest slot that it blocks.
 - A shadow that's thicker than any pair could be a wafer that slants over three slots, and is in the way of all three, if its middle is within `seat_tolerance` of a seated wafer's. If it doesn't rest on that seat, less than a quarter of the pitch is near enough. So a stack of three that sits 0.3 mm low also blocks the slot below it.
 - Any other wafer or stack is recorded in the slot of the cassette whose seat is nearest to the underside of its shadow, or the lower slot on a tie.
 - A stack is recorded as the number of wafers that's nearest to its thickness, among the numbers that `thickness_tolerance` allows if there are any, and the greater on a tie. So a speck has no entry.

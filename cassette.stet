@@ -83,10 +83,11 @@ pub fn Layout.shadows(self, sweep: Sweep) -> List<Shadow> fails BadSweep {
   List.filled_by(edges.size / 2, i => Shadow { bottom: edges[2 * i], top: edges[2 * i + 1] })
 }
 
-// The sweep takes in every shadow that could be in the way of a slot.
+// The sweep takes in every shadow that's close to a slot. A slant can block a slot from further
+// off, but its shadow is between its sides, and so inside the cassette.
 pub fn Layout.sweep_start(self) -> Height {
   claim every shadow: Shadow {
-    if intrudes(self, shadow, 0) { shadow.top > result }
+    if is_close(self, shadow, 0) { shadow.top > result }
   }
 
   Height(@floor(0))
@@ -94,7 +95,7 @@ pub fn Layout.sweep_start(self) -> Height {
 
 pub fn Layout.sweep_end(self) -> Height {
   claim every shadow: Shadow {
-    if intrudes(self, shadow, @slot_count - 1) { shadow.bottom < result }
+    if is_close(self, shadow, @slot_count - 1) { shadow.bottom < result }
   }
 
   Height(@ceiling(@slot_count - 1))
@@ -114,6 +115,16 @@ fn Layout.is_in_the_way(self, shadow: Shadow, slot: Int) -> Bool {
   (shadow.top > @floor(slot) and shadow.bottom < @ceiling(slot))
     or @may_slant_through(shadow, slot - 1)
     or @may_slant_through(shadow, slot + 1)
+    or (@is_between_sides(shadow, slot) and @is_slanted(shadow))
+}
+
+// If one wafer cast the shadow, this slot could hold a side of it, or lie between its sides. The
+// thinnest wafer would be the steepest, and reach the furthest both ways. A slot takes in half a
+// pitch on each side of its seat, ends included, so that a tie goes to the outer slot.
+fn Layout.is_between_sides(self, shadow: Shadow, slot: Int) -> Bool {
+  thinnest = @thickness - @thickness_tolerance
+  twice_to_middle = (Int(shadow.bottom) + shadow.top - thinnest - 2 * @seat(slot)).abs()
+  @beam_span * (twice_to_middle - @pitch) <= 100 * (shadow.size() - thinnest)
 }
 
 // The beam only crosses part of a wafer. So one that has its sides in the slots below and above
@@ -274,6 +285,22 @@ spec fn seat_of(layout: Layout, slot: Int) -> Int { layout.first_seat + slot * l
 
 // The shadow is in the space that the arm needs, or the wafer that cast it could be.
 spec fn intrudes(layout: Layout, shadow: Shadow, slot: Int) -> Bool {
+  is_close(layout, shadow, slot) or (spans(layout, shadow, slot) and is_slant(layout, shadow))
+}
+
+// The sides of the thinnest wafer that could cast the shadow come within half a pitch of this
+// slot's seat, or pass it. Heights are scaled here, so that no fraction is lost.
+spec fn spans(layout: Layout, shadow: Shadow, slot: Int) -> Bool {
+  thinnest = layout.thickness - layout.thickness_tolerance
+  scale = 2 * layout.beam_span
+  unseen = (shadow.top - shadow.bottom - thinnest) * (100 - layout.beam_span)
+  seat = scale * seat_of(layout, slot)
+  scale * shadow.bottom - unseen <= seat + layout.beam_span * layout.pitch
+    and scale * (shadow.top - thinnest) + unseen >= seat - layout.beam_span * layout.pitch
+}
+
+// The shadow is near enough to block the slot, whatever the beam's span.
+spec fn is_close(layout: Layout, shadow: Shadow, slot: Int) -> Bool {
   overlaps(layout, shadow, slot)
     or is_through(layout, shadow, slot - 1)
     or is_through(layout, shadow, slot + 1)

@@ -1,13 +1,18 @@
 // Four slots, whose seats are at 10, 20, 30 and 40 mm.
 const layout = Layout { slot_count: 4, first_seat: 10_000 }
 
-fn readings(edges: [Height]) -> List<Reading> {
+fn readings(edges: [Height], beam_span: BeamSpan) -> List<Reading> {
   shadows = layout.shadows(Sweep { edges })
-  List.filled_by(4, slot => layout.read_slot(shadows, slot))
+  List.filled_by(4, slot => Layout { ..layout, beam_span }.read_slot(shadows, slot))
 }
 
-fn slots(edges: [Height]) -> List<Slot> { readings(edges).map(reading => reading.slot) }
-fn counts(edges: [Height]) -> List<Size> { readings(edges).map(reading => reading.wafer_count) }
+fn slots(edges: [Height], beam_span: BeamSpan = 20) -> List<Slot> {
+  readings(edges, beam_span).map(reading => reading.slot)
+}
+
+fn counts(edges: [Height], beam_span: BeamSpan = 20) -> List<Size> {
+  readings(edges, beam_span).map(reading => reading.wafer_count)
+}
 
 test "flat wafers are single, and the other slots are empty" {
   expect slots([]) == [:empty, :empty, :empty, :empty]
@@ -37,10 +42,25 @@ test "a stack that's taller than a pair is in the way of the slot above" {
 }
 
 test "a slanted wafer blocks both of its slots, however much of it the beam crosses" {
-  rise = each<Height>(0, 1_000, 2_000, 9_400, 10_000)
+  (rise, span) =
+    each<(Height, BeamSpan)>((0, 10), (1_000, 10), (2_000, 20), (9_400, 94), (10_000, 100))
   edges: List<Height> = [10_000, 10_775, 25_000 - rise / 2, 25_775 + rise / 2, 40_000, 40_775]
-  expect slots(edges) == [:single, :slanted, :slanted, :single]
-  expect counts(edges) == [1, 1, 0, 1]
+  expect slots(edges, span) == [:single, :slanted, :slanted, :single]
+  expect counts(edges, span) == [1, 1, 0, 1]
+}
+
+test "a side that's midway between two seats is in the outer slot" {
+  // The thinnest wafer that could cast this shadow has its sides at 15,000 and 35,000.
+  expect slots([23_000, 27_625]) == [:slanted, :slanted, :slanted, :slanted]
+  expect counts([23_000, 27_625]) == [1, 0, 0, 0]
+  expect slots([23_001, 27_626]) == [:empty, :slanted, :slanted, :slanted]
+  expect counts([23_001, 27_626]) == [0, 1, 0, 0]
+  expect slots([22_999, 27_624]) == [:slanted, :slanted, :slanted, :empty]
+}
+
+test "a slant whose sides would be beyond the cassette blocks it to both ends" {
+  expect slots([20_000, 31_000], 10) == [:slanted, :slanted, :slanted, :slanted]
+  expect counts([20_000, 31_000], 10) == [1, 0, 0, 0]
 }
 
 test "a wafer that slants over three slots isn't taken for a pair in the middle one" {
