@@ -274,3 +274,16 @@ test "a wafer that rests in two slots blocks just those and the ones between, wi
     expect other.read_slot(shadows, slot).slot.is_blocked() == (lowest <= slot <= lowest + climb)
   }
 }
+
+test "a slant that a narrow beam takes for a stack or a pair still blocks the slots of its sides" {
+  // A wafer of 925 has its sides at 10,500 and 30,500. A stack of four could cast the same shadow.
+  expect slots([19_500, 22_425], 10) == [:unclear, :doubled, :unclear, :empty]
+  expect counts([19_500, 22_425], 10) == [0, 4, 0, 0]
+  expect slots([19_500, 22_425], 20) == [:empty, :doubled, :unclear, :empty]
+
+  // A wafer of 575 has its sides at 44,500 and 56,200. So could a pair.
+  close = Layout { pitch: 6_350, thickness: 725, beam_span: 10 }
+  shadows = [Shadow { bottom: 49_765, top: 51_510 }]
+  expect List.filled_by(4, slot => close.read_slot(shadows, slot).slot)
+    == [:unclear, :doubled, :unclear, :empty]
+}
