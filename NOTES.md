@@ -27,6 +27,7 @@
 - The beam crosses the middle of a wafer, over `beam_span` percent of its width, and sees that share of a slanted wafer's rise. That's a whole number from 10 to 100, and 20 by default.
 - A slant blocks every slot from the one that holds its lower side to the one that holds its upper side, for a wafer of any allowed thickness, and any other that its shadow is in the way of. A side is in the slot whose seat is nearest to its underside, or the outer one on a tie. It's recorded once, in the lowest slot that it blocks.
 - A shadow that's thicker than any pair could be a wafer that slants over three slots, and is in the way of all three, if its middle is within `seat_tolerance` of a seated wafer's. If it doesn't rest on that seat, less than a quarter of the pitch is near enough. So a stack of three that sits 0.3 mm low also blocks the slot below it.
+- With a narrow beam, what's recorded as a pair or a stack could be a wafer that rests on seats two or more slots apart. If its shadow is thick enough for that, and centered where that wafer's could be, it blocks the slots that a slant would, as `unclear`. The default layout has no such case.
 - Any other wafer or stack is recorded in the slot of the cassette whose seat is nearest to the underside of its shadow, or the lower slot on a tie.
 - A stack is recorded as the number of wafers that's nearest to its thickness, among the numbers that `thickness_tolerance` allows if there are any, and the greater on a tie. So a speck has no entry.
 - A sweep is refused whole if the beam is broken at either end, or its heights don't rise or are out of range.

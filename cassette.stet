@@ -111,20 +111,34 @@ fn Layout.floor(self, slot: Int) -> Int {
 
 fn Layout.ceiling(self, slot: Int) -> Int { @seat(slot + 1) - @seat_tolerance }
 
-fn Layout.is_in_the_way(self, shadow: Shadow, slot: Int) -> Bool {
+inline fn Layout.is_in_the_way(self, shadow: Shadow, slot: Int) -> Bool {
+  claim result == intrudes(self, shadow, slot)
+
   (shadow.top > @floor(slot) and shadow.bottom < @ceiling(slot))
     or @may_slant_through(shadow, slot - 1)
     or @may_slant_through(shadow, slot + 1)
-    or (@is_between_sides(shadow, slot) and @is_slanted(shadow))
+    or (@is_between_sides(shadow, slot) and (@is_slanted(shadow) or @may_hide_a_slant(shadow)))
+}
+
+// With a narrow beam, a wafer that rests on seats two or more slots apart can pass for a pair or a
+// stack on the seat at its middle. It's recorded as that, but the arm has to stay clear of both.
+fn Layout.may_hide_a_slant(self, shadow: Shadow) -> Bool {
+  claim result == could_be_steep(self, shadow)
+
+  least_rise = 2 * (@pitch - @seat_tolerance)
+  100 * (shadow.size() - @thinnest()) >= @beam_span * least_rise
+    and @distance_to_a_seat(@underside_at_middle(shadow))
+      <= @seat_tolerance + @thickness_tolerance.ceil_div(2)
 }
 
 // If one wafer cast the shadow, this slot could hold a side of it, or lie between its sides. The
 // thinnest wafer would be the steepest, and reach the furthest both ways. A slot takes in half a
 // pitch on each side of its seat, ends included, so that a tie goes to the outer slot.
-fn Layout.is_between_sides(self, shadow: Shadow, slot: Int) -> Bool {
-  thinnest = @thickness - @thickness_tolerance
-  twice_to_middle = (Int(shadow.bottom) + shadow.top - thinnest - 2 * @seat(slot)).abs()
-  @beam_span * (twice_to_middle - @pitch) <= 100 * (shadow.size() - thinnest)
+inline fn Layout.is_between_sides(self, shadow: Shadow, slot: Int) -> Bool {
+  claim result == spans(self, shadow, slot)
+
+  twice_to_middle = (Int(shadow.bottom) + shadow.top - @thinnest() - 2 * @seat(slot)).abs()
+  @beam_span * (twice_to_middle - @pitch) <= 100 * (shadow.size() - @thinnest())
 }
 
 // The beam only crosses part of a wafer. So one that has its sides in the slots below and above
@@ -227,6 +241,13 @@ fn Layout.has_nearest_seat(self, slot: Int, height: Height) -> Bool {
 
 fn Shadow.size(self) -> Int { Int(@top) - @bottom }
 
+fn Layout.thinnest(self) -> Int { @thickness - @thickness_tolerance }
+
+// Where the underside of one wafer would be, if it were centered in the shadow.
+fn Layout.underside_at_middle(self, shadow: Shadow) -> Int {
+  Int(shadow.bottom) + (shadow.size() - @thickness) / 2
+}
+
 fn Layout.is_thicker_than_a_pair(self, shadow: Shadow) -> Bool {
   shadow.size() > 2 * (@thickness + @thickness_tolerance)
 }
@@ -241,14 +262,13 @@ fn Layout.is_flat(self, shadow: Shadow, slot: Int) -> Bool {
 fn Layout.is_slanted(self, shadow: Shadow) -> Bool {
   claim result == is_slant(self, shadow)
 
-  if shadow.size() < @thickness - @thickness_tolerance { return false }
+  if shadow.size() < @thinnest() { return false }
 
   // Where the seats are close together, even a seated pair can reach a quarter of the way up.
   is_seated = @distance_to_a_seat(shadow.bottom) <= @seat_tolerance
   if is_seated and not @is_thicker_than_a_pair(shadow) { return false }
 
-  underside_at_middle = Int(shadow.bottom) + (shadow.size() - @thickness) / 2
-  @distance_to_a_seat(underside_at_middle) * 4 >= @pitch
+  @distance_to_a_seat(@underside_at_middle(shadow)) * 4 >= @pitch
     or (@is_thicker_than_a_pair(shadow) and not is_seated)
     or shadow.size() >= @pitch
 }
@@ -285,12 +305,27 @@ spec fn seat_of(layout: Layout, slot: Int) -> Int { layout.first_seat + slot * l
 
 // The shadow is in the space that the arm needs, or the wafer that cast it could be.
 spec fn intrudes(layout: Layout, shadow: Shadow, slot: Int) -> Bool {
-  is_close(layout, shadow, slot) or (spans(layout, shadow, slot) and is_slant(layout, shadow))
+  is_close(layout, shadow, slot)
+    or (spans(layout, shadow, slot)
+      and (is_slant(layout, shadow) or could_be_steep(layout, shadow)))
+}
+
+// The shadow is thick enough for a wafer that climbs two slots, and is centered where such a wafer
+// could be, if both of its sides were within tolerance of their seats.
+spec fn could_be_steep(layout: Layout, shadow: Shadow) -> Bool {
+  size = shadow.top - shadow.bottom
+  100 * (size - layout.thickness + layout.thickness_tolerance)
+      >= layout.beam_span * 2 * (layout.pitch - layout.seat_tolerance)
+    and any slot: Int {
+      (shadow.bottom + (size - layout.thickness) / 2 - seat_of(layout, slot)).abs()
+        <= layout.seat_tolerance + (layout.thickness_tolerance + 1) / 2
+    }
 }
 
 // The sides of the thinnest wafer that could cast the shadow come within half a pitch of this
 // slot's seat, or pass it. Heights are scaled here, so that no fraction is lost.
 spec fn spans(layout: Layout, shadow: Shadow, slot: Int) -> Bool {
+  opaque
   thinnest = layout.thickness - layout.thickness_tolerance
   scale = 2 * layout.beam_span
   unseen = (shadow.top - shadow.bottom - thinnest) * (100 - layout.beam_span)
@@ -509,7 +544,22 @@ pub proof fn slant_blocks_from_side_to_side(
   require could_cast(layout, wafer, shadow)
   require holds(layout, lowest, wafer.lower) and holds(layout, highest, wafer.upper)
 
-  claim every slot in lowest..=highest { layout.read_slot(shadows, slot).slot is :slanted }
+  claim every slot in lowest..=highest {
+    if layout.read_slot(shadows, slot) returns reading { reading.slot is :slanted }
+  }
+
+  prove every slot in lowest..=highest { intrudes(layout, shadow, slot) } by {
+    prove slot == layout.slot_count - 1
+        or 2 * wafer.lower <= 2 * seat_of(layout, slot) + layout.pitch by {
+      prove seat_of(layout, lowest + 1) == seat_of(layout, lowest) + layout.pitch
+    }
+
+    prove slot == 0 or 2 * wafer.upper >= 2 * seat_of(layout, slot) - layout.pitch by {
+      prove seat_of(layout, highest - 1) == seat_of(layout, highest) - layout.pitch
+    }
+
+    sides_are_spanned(layout, shadow, wafer, slot)
+  }
 }
 
 // If a wafer rests on the seats of two slots, the sweep sees it, and the arm stays out of those
@@ -530,7 +580,51 @@ pub proof fn no_slant_is_entered(
   require shadows.has(shadow) and could_cast(layout, wafer, shadow)
 
   claim if shadow.bottom >= wafer.lower { is_swept(layout, shadow) }
-  claim every slot in lowest..=highest { layout.read_slot(shadows, slot).slot.is_blocked() }
+  claim every slot in lowest..=highest {
+    if layout.read_slot(shadows, slot) returns reading { reading.slot.is_blocked() }
+  }
+
+  shadow_shows_a_slant(layout, shadow, wafer, lowest, highest)
+  prove every slot in lowest..=highest {
+    intrudes(layout, shadow, slot) and not lies_flat(layout, shadow, slot)
+  } by {
+    sides_are_spanned(layout, shadow, wafer, slot)
+  }
+}
+
+// A wafer that's thicker than the thinnest, or less steep than the shadow allows, reaches less far.
+proof fn sides_are_spanned(layout: Layout, shadow: Shadow, wafer: Slant, slot: Int) {
+  require could_cast(layout, wafer, shadow)
+
+  claim if 2 * wafer.lower - layout.pitch
+      <= 2 * seat_of(layout, slot)
+      <= 2 * wafer.upper + layout.pitch {
+    spans(layout, shadow, slot)
+  }
+}
+
+// The middle of a wafer that rests on two seats is on a seat, or halfway between two.
+proof fn shadow_shows_a_slant(
+  layout: Layout,
+  shadow: Shadow,
+  wafer: Slant,
+  lowest: Int,
+  highest: Int,
+) {
+  require 4 * layout.seat_tolerance + 2 * layout.thickness <= layout.pitch
+  require (wafer.lower - seat_of(layout, lowest)).abs() <= layout.seat_tolerance
+  require (wafer.upper - seat_of(layout, highest)).abs() <= layout.seat_tolerance
+  require lowest < highest and could_cast(layout, wafer, shadow)
+
+  spec middle = lowest + (highest - lowest) / 2
+  claim if (highest - lowest) % 2 == 0 {
+    could_be_steep(layout, shadow)
+  } else {
+    is_slant(layout, shadow)
+  }
+
+  prove seat_of(layout, lowest) + seat_of(layout, highest)
+    == 2 * seat_of(layout, middle) + (highest - lowest) % 2 * layout.pitch
 }
 
 // No share is negative, so a pair's wafers are counted whatever else is there.
