@@ -11,7 +11,12 @@ pub data Disk {
   notch_depth: F64 = 1_000.0,  // of a right-angled V, or 0 for no notch
   radius: F64 = 150_000.0,
   thickness: F64 = 775.0,
+  chip: Chip? = none,
 }
+
+// A piece with square sides that's missing from the edge. Its middle is `from_notch` degrees
+// counterclockwise from the notch, seen from the wafer's center.
+pub data Chip { from_notch: F64, width: F64 = 1_000.0, depth: F64 = 1_000.0 }
 
 // Returns the disk after its holder has turned counterclockwise.
 pub fn Disk.turned(self, degrees: F64) -> Disk {
@@ -29,13 +34,30 @@ pub fn Disk.edge_distance(self, degrees: F64) -> F64 {
   // This turns the ray onto the x axis.
   seen = @turned(-degrees)
   rim = seen.x + (@radius * @radius - seen.y * seen.y).sqrt()
+  min(rim, min(seen.x_of_notch(), seen.x_of_chip()))
+}
 
-  // The ray is in the notch once it has crossed the lines of both walls.
-  notch = seen.notch.to_radians()
-  if @notch_depth <= 0.0 or notch.cos() < 0.9 { return rim }
-  tip_x = seen.x + (@radius - @notch_depth) * notch.cos()
-  tip_y = seen.y + (@radius - @notch_depth) * notch.sin()
-  left_wall = tip_x + tip_y * (seen.notch + 45.0).to_radians().tan()
-  right_wall = tip_x + tip_y * (seen.notch - 45.0).to_radians().tan()
-  min(rim, max(left_wall, right_wall))
+// Where the x axis enters the notch, which is once it has crossed the lines of both walls.
+fn Disk.x_of_notch(self) -> F64 {
+  notch = @notch.to_radians()
+  if @notch_depth <= 0.0 or notch.cos() < 0.9 { return F64.infinity() }
+  tip_x = @x + (@radius - @notch_depth) * notch.cos()
+  tip_y = @y + (@radius - @notch_depth) * notch.sin()
+  left_wall = tip_x + tip_y * (@notch + 45.0).to_radians().tan()
+  right_wall = tip_x + tip_y * (@notch - 45.0).to_radians().tan()
+  max(left_wall, right_wall)
+}
+
+// Where the x axis enters the chip, through its floor or through a wall that it's heading for.
+fn Disk.x_of_chip(self) -> F64 {
+  chip = @chip else return F64.infinity()
+  angle = (@notch + chip.from_notch).to_radians()
+  (sin, cos) = (angle.sin(), angle.cos())
+  if cos < 0.9 { return F64.infinity() }
+
+  floor = @x + (@radius - chip.depth + @y * sin) / cos
+  aside = (floor - @x) * sin + @y * cos
+  to_wall = aside.abs() - chip.width / 2.0
+  if to_wall <= 0.0 { return floor }
+  if aside * sin < 0.0 { floor + to_wall / sin.abs() } else { F64.infinity() }
 }
