@@ -1,5 +1,5 @@
 // Boils one turn of edge samples down to a few totals for each degree, as the samples arrive. Each
-// sample is read once and never stored. The totals are exact, and are all that the fit needs.
+// sample is read once. The totals are exact, and are all that the fit needs.
 
 pub module
 
@@ -21,6 +21,12 @@ pub data Sector {
   highest: Sample = -32_768,
 }
 
+// A degree is too coarse to tell a chip from the notch beside it. So each sector is also cut into
+// strips, and these are their lowest samples. The last strip may be short, and any after it empty.
+pub type Lows = [Sample; strips_per_sector]
+
+pub const strips_per_sector = 10
+
 pub data TooManySamples {}
 
 TooManySamples is Shown {
@@ -32,6 +38,7 @@ pub type Profile {
   pub readonly sample_count: SampleCount,
   pub readonly received: Size = 0,
   pub readonly sectors: [Sector; sector_count] = [Sector {}; sector_count],
+  pub readonly lows: [Lows; sector_count] = [[32_767; strips_per_sector]; sector_count],
 } where received <= sample_count
 
 pub fn Profile.new(sample_count: SampleCount) -> Profile { Profile { sample_count } }
@@ -47,6 +54,15 @@ pub fn Profile.start_of(self, sector: Int) -> Int {
   (sector * @sample_count + sector_count - 1) / sector_count
 }
 
+// A strip is at most a fifth of a degree, unless it's one sample. So half a degree of the edge
+// always has a whole strip in it, even from an axis that's a fifth of the radius further away.
+pub fn Profile.strip_size(self) -> Int {
+  claim result == 1 or 1 < result <= @sample_count / (5 * 360)
+  claim result * strips_per_sector * 360 >= @sample_count
+
+  max(1, @sample_count / (5 * sector_count))
+}
+
 // Takes the next samples of the turn. How they're cut into chunks makes no difference.
 pub simd fn Profile.add(edit self, samples: [Sample]) fails TooManySamples {
   claim fails == (old @received + samples.size > @sample_count)
@@ -59,47 +75,93 @@ pub simd fn Profile.add(edit self, samples: [Sample]) fails TooManySamples {
     every sector in 0..sector_count { has_its_share(old self, samples, sector, @sectors[sector]) }
   }
 
+  // The same goes for the strips.
+  claim if succeeds {
+    every sector in 0..sector_count { has_its_lows(old self, samples, sector, @lows[sector]) }
+  }
+
   if samples.size > @sample_count - @received { fail TooManySamples {} }
 
   first = @received
   end = first + samples.size
+  strip_size = @strip_size()
   for sector in first * sector_count / @sample_count..sector_count {
     invariant every done in 0..sector { has_its_share(old self, samples, done, @sectors[done]) }
+    invariant every done in 0..sector { has_its_lows(old self, samples, done, @lows[done]) }
     invariant every later in sector..sector_count { @sectors[later] == (old @sectors)[later] }
+    invariant every later in sector..sector_count { @lows[later] == (old @lows)[later] }
 
     start = @start_of(sector)
     if start >= end { break }
     stop = min(@start_of(sector + 1), end)
-    spec before = @sectors
-    spec from = max(start, first) - first
-    spec var to = from
-    for at in max(start, first)..stop by longest_run {
-      invariant @sample_count == old @sample_count and to == at - first
-      invariant every other in 0..sector_count {
-        other == sector or @sectors[other] == before[other]
-      }
-
-      invariant has_added(before[sector], @sectors[sector], samples, from, to, start - first)
-
-      run = samples[at - first..min(at + longest_run, stop) - first]
-      proof runs_add_up(before[sector], @sectors[sector], samples, from, to, start - first)
-      @sectors[sector].add_run(run, at - start)
-      spec to += run.size
-    }
+    edit lows = @lows[sector]
+    @sectors[sector].add_strips(edit lows, samples, start - first, stop - first, strip_size)
   }
 
   @received = end
 }
 
+// Takes in the samples before `stop` of a sector whose first would be at `start`. That's negative
+// if an earlier chunk began the sector.
+inline fn Sector.add_strips(
+  edit self,
+  edit lows: Lows,
+  samples: [Sample],
+  start: Int,
+  stop: Int,
+  strip_size: Int,
+) {
+  proved require max(start, 0) <= stop <= samples.size
+    and stop - start <= strips_per_sector * strip_size
+
+  claim has_added(old self, self, samples, max(start, 0), stop, start)
+  claim has_lowered(old lows, lows, samples, start, stop, strip_size)
+
+  var from = max(start, 0)
+  for strip in 0..strips_per_sector {
+    invariant from == min(max(start + strip * strip_size, 0), stop)
+    invariant has_added(old self, self, samples, max(start, 0), from, start)
+    invariant has_lowered(old lows, lows, samples, start, from, strip_size)
+
+    if from == stop { break }
+    to = min(max(start + (strip + 1) * strip_size, 0), stop)
+    proof runs_add_up(old self, self, samples, max(start, 0), from, start)
+    lows[strip] = min(lows[strip], @add_strip(samples[from..to], from - start))
+    from = to
+  }
+}
+
+// Returns the strip's lowest sample.
+inline fn Sector.add_strip(edit self, strip: [Sample], position: Int) -> Sample {
+  claim has_added(old self, self, strip, 0, strip.size, -position)
+  claim is_lowest(32_767, result, strip, 0, strip.size)
+
+  var lowest: Sample = 32_767
+  spec var done = 0
+  for at in 0..strip.size by longest_run {
+    invariant done == at and has_added(old self, self, strip, 0, done, -position)
+    invariant is_lowest(32_767, lowest, strip, 0, done)
+
+    run = strip[at..min(at + longest_run, strip.size)]
+    proof runs_add_up(old self, self, strip, 0, done, -position)
+    lowest = min(lowest, @add_run(run, position + at))
+    spec done += run.size
+  }
+
+  lowest
+}
+
 // A run this long can be added up in 32-bit lanes: 2^15 * (0 + 1 + … + 255) is under 2^30.
 const longest_run = 256
 
-inline fn Sector.add_run(edit self, run: [Sample], position: Int) {
+// Returns the run's lowest sample.
+inline fn Sector.add_run(edit self, run: [Sample], position: Int) -> Sample {
   require run.size <= longest_run
 
   claim has_added(old self, self, run, 0, run.size, -position)
+  claim is_lowest(32_767, result, run, 0, run.size)
 
-  var sum: i32 = 0, moment: i32 = 0, lowest = @lowest, highest = @highest
+  var sum: i32 = 0, moment: i32 = 0, lowest: Sample = 32_767, highest = @highest
   for i, sample in run {
     sum += i32(sample)
     moment += i32(sample) * i32(i)
@@ -107,7 +169,14 @@ inline fn Sector.add_run(edit self, run: [Sample], position: Int) {
     highest = max(highest, sample)
   }
 
-  self = Sector { sum: @sum + sum, moment: @moment + moment + position * sum, lowest, highest }
+  self = Sector {
+    sum: @sum + sum,
+    moment: @moment + moment + position * sum,
+    lowest: min(@lowest, lowest),
+    highest,
+  }
+
+  lowest
 }
 
 // The totals have taken in just this sector's share of the samples, which follow those that the
@@ -118,6 +187,50 @@ spec fn has_its_share(before: Profile, samples: [Sample], sector: Int, totals: S
   end = ((sector + 1) * before.sample_count + 359) / 360 - before.received
   (from, to) = (min(max(start, 0), samples.size), min(max(end, 0), samples.size))
   0 <= sector < 360 and has_added(before.sectors[sector], totals, samples, from, to, start)
+}
+
+// Each strip of this sector has taken in just its own share of the samples.
+spec fn has_its_lows(before: Profile, samples: [Sample], sector: Int, lows: Lows) -> Bool {
+  opaque
+  start = (sector * before.sample_count + 359) / 360 - before.received
+  end = ((sector + 1) * before.sample_count + 359) / 360 - before.received
+  0 <= sector < 360
+    and has_lowered(
+      before.lows[sector],
+      lows,
+      samples,
+      start,
+      min(end, samples.size),
+      before.strip_size(),
+    )
+}
+
+spec fn has_lowered(
+  before: Lows,
+  after: Lows,
+  samples: [Sample],
+  start: Int,
+  stop: Int,
+  size: Int,
+) -> Bool {
+  every strip in 0..strips_per_sector {
+    is_lowest(
+      before[strip],
+      after[strip],
+      samples,
+      start + strip * size,
+      min(start + (strip + 1) * size, stop),
+    )
+  }
+}
+
+// It's the least of `before` and whichever samples there are from `from` up to `to`.
+spec fn is_lowest(before: Int, after: Int, samples: [Sample], from: Int, to: Int) -> Bool {
+  opaque
+  (first, end) = (max(from, 0), min(to, samples.size))
+  after <= before
+    and (every i in first..end { after <= samples[i] })
+    and (after == before or any i in first..end { samples[i] == after })
 }
 
 // The totals have taken in `samples[from..to]`, of a sector whose first sample would be at `start`.

@@ -15,6 +15,33 @@ fn plain_sectors(samples: [Sample]) -> List<Sector> {
   })
 }
 
+// The same for the strips, which are counted off from the first sample of each degree.
+fn plain_lows(samples: [Sample]) -> List<Lows> {
+  var lows = List<Lows>(), position = 0
+  for k, sample in samples {
+    if k * 360 / samples.size == lows.size {
+      lows.push([32_767; 10])
+      position = 0
+    }
+
+    edit low = lows[lows.size - 1][position / max(1, samples.size / 1_800)]
+    low = min(low, sample)
+    position += 1
+  }
+
+  lows
+}
+
+test "the lows are the plain ones, however the turn is cut up" (seed: u32) {
+  var rng = random.new(seed)
+  count = rng.choice([1_440, 3_599, 3_600, 5_399, 7_200, rng.between(1_440, 12_000)]) else never
+  samples = List.filled_by(count, _ => Sample.wrap(rng.next()))
+  var profile = Profile.new(count)
+  for chunk in samples.chunks(rng.between(1, 50)) { profile.add(chunk) }
+  expect profile.lows[..] == plain_lows(samples)[..]
+  expect profile.sectors[..] == plain_sectors(samples)[..]
+}
+
 test "the totals are the plain ones, however the turn is cut up" (extra: u8, seed: u32) {
   var rng = random.new(seed)
   samples = List.filled_by(1_440 + Int(extra) * 3, _ => Sample.wrap(rng.next()))
@@ -27,11 +54,12 @@ test "the totals are the plain ones, however the turn is cut up" (extra: u8, see
   expect profile.sectors[..] == plain_sectors(samples)[..]
 }
 
-test "sectors longer than a run hold the largest samples exactly" {
-  samples = List.filled(360 * 600 + 7, each<Sample>(-32_768, 32_767))
+test "strips longer than a run hold the largest samples exactly" {
+  samples = List.filled(1_800 * 600 + 7, each<Sample>(-32_768, 32_767))
   var profile = Profile.new(samples.size)
   profile.add(samples[..1_001])
   profile.add(samples[1_001..])
+  expect profile.lows[..] == plain_lows(samples)[..]
   expect profile.sectors[..] == plain_sectors(samples)[..]
 }
 
