@@ -1,5 +1,5 @@
 import random
-import ./disk { Disk }
+import ./disk { Chip, Disk }
 import ./profile { Sample }
 
 fn samples_of(disk: Disk, count: Size = 7_200, nominal: F64 = 150_000.0) -> List<Sample> {
@@ -210,4 +210,25 @@ test "a faint notch is still found on a smooth wafer, at any size and offset" (s
   disk = Disk { ..random_disk(edit rng, radius), notch_depth: 700.0 }
   found = fit_of(samples_of(disk, 7_200, radius), Shape { radius: u32(rounded(radius)) })
   expect offset_error(found, disk) < 1.0 and notch_error(found, disk) < 0.03
+}
+
+// A wafer that's this far off center, toward this many degrees from its notch.
+fn off_center(distance: F64, toward: F64, notch: F64) -> Disk {
+  Disk { ..Disk { x: distance }.turned(notch + toward), notch }
+}
+
+test "a chip 1.2 degrees from the notch is a bad edge, however the wafer lies" {
+  chip = Chip { from_notch: each(-1.2, 1.2) }
+  notch = each(0.0, 0.3, 30.5, 180.75, 359.0)
+  disk = off_center(each(0.0, 4_000.0), each(0.0, 90.0, 180.0, 270.0), notch)
+  expect fit_of(samples_of(Disk { ..disk, chip })) fails :bad_edge
+}
+
+test "a shallow, standard or deep notch is found far off center, with noise or without" {
+  var rng = random.new(1)
+  lying = off_center(4_900.0, each(0.0, 90.0, 180.0, 270.0), each(0.0, 30.5, 359.2))
+  disk = Disk { ..lying, notch_depth: each(600.0, 1_000.0, 1_700.0) }
+  noise = each(0.0, 10.0)
+  found = fit_of(samples_of(disk).map(sample => Sample(sample + rounded(noise * rng.normal()))))
+  expect offset_error(found, disk) < 1.5 and notch_error(found, disk) < 0.06
 }

@@ -1,4 +1,4 @@
-import ./disk { Disk }
+import ./disk { Chip, Disk }
 import ./simulator { Simulator, Trouble }
 
 // Slot 0 is single, 1 empty, 2 doubled, 3 and 4 slanted, 5 single and 6 has a warped wafer.
@@ -141,6 +141,18 @@ test "a flawed wafer comes back on the arm as it was" {
   expect driver.ledger.wafers[0] == Wafer { location: :arm }
   driver.place(0)
   expect Robot.wafers[0].disk == disk
+}
+
+test "a wafer with a chip beside its notch goes back neither turned nor shifted" {
+  chip = each(Chip { from_notch: 2.0 }, Chip { from_notch: 1.2, width: 3_000.0 })
+  disk = Disk { notch: 30.5, chip }
+  Robot.wafers = [simulator.Wafer { place: :slot(0), disk }]
+  Robot.edge_noise = 0.0
+  var driver = Driver.start()
+  report = driver.center_all(90_000)
+  expect report.placements == [Placement { wafer: 0, slot: 0, outcome: :flawed(:bad_edge) }]
+  expect Robot.wafers == [simulator.Wafer { place: :slot(0), disk }]
+  expect driver.ledger.wafers == [Wafer { location: :slot(0) }]
 }
 
 test "losing vacuum during the spin marks the wafer, at the aligner" {
