@@ -232,3 +232,68 @@ test "a shallow, standard or deep notch is found far off center, with noise or w
   found = fit_of(samples_of(disk).map(sample => Sample(sample + rounded(noise * rng.normal()))))
   expect offset_error(found, disk) < 1.5 and notch_error(found, disk) < 0.06
 }
+
+// A wafer of one of the standard sizes, lying anyhow, and how many samples are taken of it.
+data Trial { disk: Disk, count: Size }
+
+fn random_trial(edit rng: random.Rng, fewest_samples: Size = 1_440) -> Trial {
+  radius = rng.choice([50_000.0, 100_000.0, 150_000.0, 225_000.0]) else never
+  distance = rng.choice([0.0, 4_900.0, 4_900.0 * rng.float()]) else never
+  disk = Disk { ..off_center(distance, 360.0 * rng.float(), 360.0 * rng.float()), radius }
+  count = rng.choice([fewest_samples, 7_200, rng.between(fewest_samples, 15_000)]) else never
+  Trial { disk, count: Size(count) }
+}
+
+fn Trial.fit(self, disk: Disk) -> Fit {
+  fit_of(samples_of(disk, @count, disk.radius), Shape { radius: u32(rounded(disk.radius)) })
+}
+
+// The angle that a gap of this width takes out of the edge.
+fn Trial.degrees_of(self, width: F64) -> F64 { 2.0 * (width / 2.0 / @disk.radius).asin() / degree }
+
+// Most draws are at one end of the range or the other.
+fn drawn(edit rng: random.Rng, low: F64, high: F64) -> F64 {
+  rng.choice([low, high, low + (high - low) * rng.float()]) else never
+}
+
+test "a wafer with a chip half a degree clear of its notch is always a bad edge" (seed: u32) {
+  var rng = random.new(seed)
+  trial = random_trial(edit rng)
+  notch_depth = drawn(edit rng, 900.0, 1_700.0)
+
+  // A chip that's narrower than this can fall between two samples.
+  narrowest = 1.15 * trial.disk.radius * tau / F64(trial.count)
+  (width, depth) = (drawn(edit rng, narrowest, 3_500.0), drawn(edit rng, 250.0, 1_900.0))
+  clear = drawn(edit rng, 0.5, 2.0)
+  apart = clear + (trial.degrees_of(2.0 * notch_depth) + trial.degrees_of(width)) / 2.0
+  for from_notch in [-apart, apart] {
+    chip = Chip { from_notch, width, depth }
+    expect trial.fit(Disk { ..trial.disk, notch_depth, chip }) fails :bad_edge
+  }
+}
+
+// A dip with square sides is as wide at any depth, so it leaves the driver no margin.
+fn with_square_notch(disk: Disk, width: F64) -> Disk {
+  Disk { ..disk, notch_depth: 0.0, chip: Chip { from_notch: 0.0, width } }
+}
+
+test "a dip that's half a degree wider than the widest notch is always a bad edge" (seed: u32) {
+  var rng = random.new(seed)
+
+  // With fewer, the samples themselves can be over a quarter of a degree apart on the wafer.
+  trial = random_trial(edit rng, 1_600)
+  width = 3_500.0 + drawn(edit rng, 0.5, 1.0) * degree * trial.disk.radius
+  expect trial.fit(with_square_notch(trial.disk, width)) fails :bad_edge
+}
+
+test "a notch that's as wide as allowed is always found" (seed: u32) {
+  var rng = random.new(seed)
+  trial = random_trial(edit rng)
+  for disk in [
+    with_square_notch(trial.disk, 3_500.0),
+    Disk { ..trial.disk, notch_depth: 1_750.0 },
+  ] {
+    found = trial.fit(disk)
+    expect offset_error(found, disk) < 1.0 and notch_error(found, disk) < 0.15
+  }
+}
