@@ -1,7 +1,7 @@
 # Notes
 
 ## Open questions
-- **How close to the wanted angle does the notch have to be?** SPEC.md gives no tolerance. A chip or a dent beside the notch is taken for part of it, and the wafer is still reported as centered, despite rule 6. On a 300 mm wafer, a chip that's 1 mm deep has moved a standard notch by 1.2°, and one that's 2 mm deep by 1.4°. A dent that's within `roundness`, at 95 µm deep and a degree wide, has moved it by 0.3°, and a faint notch by 0.8°. To refuse such wafers, `Shape` would have to give the notch's outline, and the driver would compare the dip with it.
+None.
 
 ## Rules that must always hold
 1. The arm never enters a doubled or slanted slot, or any other that the beam couldn't show to be safe.
@@ -9,10 +9,11 @@
 3. A wafer is only carried, spun or turned once vacuum has confirmed the grip, with no other move in between, and is never lifted or lowered against a vacuum that still holds it.
 4. Every wafer has exactly one recorded location. It's marked uncertain if vacuum is lost in transit, and then nothing moves.
 5. The notch never pulls a wafer off center: its samples are left out of the centering fit.
-6. A wafer that's reported as centered is centered, with its notch where it was asked for, after one spin and one pass over the samples.
+6. A wafer that's reported as centered is centered, with its notch where it was asked for, after one spin and one pass over the samples. The one limit is the sensor's: damage that can't be told from one unbroken dip, no wider than `notch_width`, can turn the notch or pass for one, by as much as README.md gives.
 7. A wafer of an allowed thickness that lies flat is recorded once, in the slot that it's in, whether it sits high or low.
 8. A slot with one wafer of an allowed thickness in it is never called doubled. A pair of such wafers that lies flat always is, unless a slant is in the way too.
 9. The arm never enters a slot that holds either side of a slanted wafer, or that lies between them.
+10. A wafer with a chip half a degree clear of its notch is never reported as centered.
 
 ## Other rules
 - Nobody reaches into a mapped cassette. After any work by hand, the program has to map it again.
@@ -36,7 +37,7 @@
 - A spin with too few or too many samples is a fault, since the chuck's angle is then in doubt.
 - A wafer that's too far off center, is the wrong size, has no notch or has a bad edge goes back uncorrected. Flats aren't supported, and are refused as flaws.
 - A wafer whose edge has a ripple that outweighs its notch is refused as a bad edge, even if the ripple is within `roundness`.
-- A chip near the notch isn't told from it, as far as about 2.4° away on a 300 mm wafer, which is more than `notch_width`. It's left out of the centering fit, but shifts the notch's angle.
+- The notch is one unbroken dip, no wider than `notch_width`. Anything else that's deeper than `roundness` is a bad edge, beside the notch as elsewhere. The driver may overlook less than half a degree, either of sound edge between two dips or of extra width.
 - A turn needs at least 1,440 samples, and a 450 mm wafer needs more for its notch to be seen every time.
 - `recover` refuses if anything else in the cassette has changed, even for the better. Start a new driver then, which numbers the wafers afresh.
 - The driver sets no time limits. The port's provider does, or the caller's deadline.

@@ -2,12 +2,13 @@
 //
 // An off-center wafer's edge traces a sinusoid. The notch is found first, as the one sector that
 // dips below its neighbors, and the sinusoid is fitted by least squares to the sectors away from
-// it. The notch's direction is then the centroid of what's missing from under that curve.
+// it. The notch's direction is then the centroid of what's missing from under that curve, which
+// has to be one narrow dip.
 
 pub module
 
 import math { tau }
-import ./profile { Profile, Sector, sector_count }
+import ./profile { Profile, Sector, sector_count, strips_per_sector }
 
 // In thousandths of a degree, counterclockwise from the x axis.
 pub type Angle = Int where 0 <= it < 360_000
@@ -86,6 +87,14 @@ pub fn fit(profile: Profile, shape: Shape) -> Fit fails Flaw {
     }
   }
 
+  // What dips inside the window is all one notch.
+  spec measured = Edge { profile, points: all, circle: fitted, shape }
+  claim if succeeds { is_unbroken(measured, set_aside) }
+  claim if succeeds {
+    measured.measure_notch(set_aside) returns toward
+      and is_within(measured, set_aside, measured.widest_notch(toward))
+  }
+
   points = points_of(profile)
   window = find_notch(points, shape)
   circle = fit_circle(points, window, F64(shape.radius))
@@ -104,7 +113,10 @@ pub fn fit(profile: Profile, shape: Shape) -> Fit fails Flaw {
     edge.check(sector)
   }
 
+  // A chip in the window would be measured as part of the notch, and turn it.
+  width = edge.measure_dip(window)
   notch = edge.measure_notch(window)
+  if width > edge.widest_notch(notch) { fail :bad_edge }
 
   // Ripples can outweigh a faint notch. The window is then around them, and may cut the notch off.
   if edge.is_round(window.middle) { fail :bad_edge }
@@ -184,6 +196,10 @@ data Window { middle: Int, reach: Int } where 0 <= middle < sector_count, 0 <= r
 // These run past 0 or 359 if the window takes in the start of the turn.
 fn Window.first(self) -> Int { @middle - @reach }
 fn Window.last(self) -> Int { @middle + @reach }
+
+// Strips are numbered on from one sector to the next, so these run past the turn's ends too.
+fn Window.first_strip(self) -> Int { @first() * strips_per_sector }
+fn Window.last_strip(self) -> Int { (@last() + 1) * strips_per_sector - 1 }
 
 // Brings a sector's number back into range, from up to a turn beyond it on either side.
 inline fn wrapped(sector: Int) -> Int {
@@ -357,6 +373,72 @@ fn Edge.centroid(self, window: Window, first: Int, last: Int) -> F64 fails Flaw 
   sample * spacing / degree + F64(first - wrapped(first))
 }
 
+// Returns how many samples apart the ends of the window's dip are, at the least, since it may only
+// just reach into its first and last strips. A second dip is a chip.
+fn Edge.measure_dip(self, window: Window) -> Int fails Flaw {
+  claim succeeds == is_unbroken(self, window)
+  claim if succeeds { is_within(self, window, result) }
+
+  var first = window.first_strip(), last = window.last_strip()
+  while first < last and @strip(first) is not :dipping {
+    invariant every before in window.first_strip()..first { @strip(before) is not :dipping }
+
+    first += 1
+  }
+
+  while first < last and @strip(last) is not :dipping {
+    invariant every after in last + 1..=window.last_strip() { @strip(after) is not :dipping }
+
+    last -= 1
+  }
+
+  for between in first + 1..last {
+    invariant every done in first + 1..between { @strip(done) is not :sound }
+
+    if @strip(between) is :sound { fail :bad_edge }
+  }
+
+  proof strips_are_in_order(self, window)
+  if first == last { 0 } else { @strip_start(last) - (@strip_start(first + 1) - 1) }
+}
+
+// How many samples apart a notch's ends can be, if it's this many degrees around from the x axis.
+// The samples are further apart where the edge is further from the chuck's axis, or slopes.
+fn Edge.widest_notch(self, degrees: F64) -> Int {
+  to = Direction.of(degrees * degree)
+  per_radian = (@circle.nominal + @circle.sample(to)).hypot(@circle.slope(to))
+  rounded((F64(@shape.notch_width) / per_radian * F64(@profile.sample_count) / tau).floor())
+}
+
+type Strip = empty | sound | dipping
+
+// A strip dips if it has a sample that's more than `roundness` inside the circle, wherever in the
+// strip that sample was.
+fn Edge.strip(self, strip: Int) -> Strip {
+  (start, end) = (@strip_start(strip), @strip_start(strip + 1))
+  if start == end { return :empty }
+
+  sector = strip.floor_div(strips_per_sector)
+  middle = F64(@sector_start(sector) + @sector_start(sector + 1) - 1) / 2.0
+  to = @points[wrapped(sector)].direction
+  rim_slope = @circle.slope(to) * tau / F64(@profile.sample_count)
+  lowest_rim =
+    @circle.sample(to) + min(rim_slope * (F64(start) - middle), rim_slope * (F64(end - 1) - middle))
+  lowest = @profile.lows[wrapped(sector)][strip.floor_mod(strips_per_sector)]
+  if F64(lowest) < lowest_rim - F64(@shape.roundness) { :dipping } else { :sound }
+}
+
+// The number of a strip's first sample, counting on past either end of the turn.
+fn Edge.strip_start(self, strip: Int) -> Int {
+  sector = strip.floor_div(strips_per_sector)
+  skipped = strip.floor_mod(strips_per_sector) * @profile.strip_size()
+  min(@sector_start(sector) + skipped, @sector_start(sector + 1))
+}
+
+fn Edge.sector_start(self, sector: Int) -> Int {
+  @profile.start_of(wrapped(sector)) + sector.floor_div(sector_count) * @profile.sample_count
+}
+
 // How far a sector's mean is beyond the circle.
 fn Edge.excess(self, at: Int) -> F64 {
   point = @points[wrapped(at)]
@@ -417,6 +499,34 @@ spec fn is_on(circle: Circle, shape: Shape, sector: Sector, point: Point) -> Boo
   rim = circle.sample(point.direction)
   slack = F64(shape.roundness) + circle.slope(point.direction).abs() * (degree / 2.0)
   not (F64(sector.lowest) < rim - slack or F64(sector.highest) > rim + slack)
+}
+
+// No sound strip of the window has a dipping one on each side of it.
+spec fn is_unbroken(edge: Edge, window: Window) -> Bool {
+  every one in window.first_strip()..=window.last_strip() {
+    every other in one + 1..=window.last_strip() {
+      if edge.strip(one) is :dipping and edge.strip(other) is :dipping {
+        every between in one + 1..other { edge.strip(between) is not :sound }
+      }
+    }
+  }
+}
+
+// Any two strips of the window that dip have samples that are no further apart than this.
+spec fn is_within(edge: Edge, window: Window, width: Int) -> Bool {
+  every one in window.first_strip()..=window.last_strip() {
+    every other in one + 1..=window.last_strip() {
+      if edge.strip(one) is :dipping and edge.strip(other) is :dipping {
+        edge.strip_start(other) - edge.strip_start(one + 1) < width
+      }
+    }
+  }
+}
+
+proof fn strips_are_in_order(edge: Edge, window: Window) {
+  claim every one in window.first_strip()..=window.last_strip() {
+    every other in one..=window.last_strip() { edge.strip_start(one) <= edge.strip_start(other) }
+  }
 }
 
 spec fn is_in(window: Window, sector: Int) -> Bool {

@@ -272,9 +272,20 @@ test "a wafer with a chip half a degree clear of its notch is always a bad edge"
   }
 }
 
-// A dip with square sides is as wide at any depth, so it leaves the driver no margin.
-fn with_square_notch(disk: Disk, width: F64) -> Disk {
-  Disk { ..disk, notch_depth: 0.0, chip: Chip { from_notch: 0.0, width } }
+// Fits the wafer with a level dip for its notch. That's as wide at any depth, so unlike a V it
+// leaves the driver no margin.
+fn Trial.fit_level_dip(self, width: F64) -> Fit {
+  whole = Disk { ..@disk, notch_depth: 0.0 }
+  var samples = samples_of(whole, @count, whole.radius)
+  for k, edit sample in samples {
+    ray = Direction.of(F64(k) * tau / F64(@count))
+    distance = whole.radius + F64(sample)
+    point =
+      Disk { x: distance * ray.cos - whole.x, y: distance * ray.sin - whole.y }.turned(-whole.notch)
+    if point.y.atan2(point.x).abs() * whole.radius < width / 2.0 { sample -= 1_000 }
+  }
+
+  fit_of(samples, Shape { radius: u32(rounded(whole.radius)) })
 }
 
 test "a dip that's half a degree wider than the widest notch is always a bad edge" (seed: u32) {
@@ -283,17 +294,26 @@ test "a dip that's half a degree wider than the widest notch is always a bad edg
   // With fewer, the samples themselves can be over a quarter of a degree apart on the wafer.
   trial = random_trial(edit rng, 1_600)
   width = 3_500.0 + drawn(edit rng, 0.5, 1.0) * degree * trial.disk.radius
-  expect trial.fit(with_square_notch(trial.disk, width)) fails :bad_edge
+  expect trial.fit_level_dip(width) fails :bad_edge
 }
 
 test "a notch that's as wide as allowed is always found" (seed: u32) {
   var rng = random.new(seed)
   trial = random_trial(edit rng)
-  for disk in [
-    with_square_notch(trial.disk, 3_500.0),
-    Disk { ..trial.disk, notch_depth: 1_750.0 },
+  for found in [
+    trial.fit_level_dip(3_500.0),
+    trial.fit(Disk { ..trial.disk, notch_depth: 1_750.0 }),
   ] {
-    found = trial.fit(disk)
-    expect offset_error(found, disk) < 1.0 and notch_error(found, disk) < 0.15
+    // A level dip's ends can be anywhere between two samples, which adds up to half their spacing.
+    expect notch_error(found, trial.disk) < 0.05 + 0.55 * 360.0 / F64(trial.count)
+    expect offset_error(found, trial.disk) < 1.0
   }
+}
+
+test "a chip is a bad edge even beside a notch that the samples nearly miss" {
+  (disk, shape) =
+    (Disk { notch: 137.125, notch_depth: 950.0, radius: 225_000.0 }, Shape { radius: 225_000 })
+  expect fit_of(samples_of(disk, 1_440, disk.radius), shape) fails :no_notch
+  chipped = Disk { ..disk, chip: Chip { from_notch: 1.0, depth: 250.0 } }
+  expect fit_of(samples_of(chipped, 1_440, disk.radius), shape) fails :bad_edge
 }
