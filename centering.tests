@@ -317,3 +317,14 @@ test "a chip is a bad edge even beside a notch that the samples nearly miss" {
   chipped = Disk { ..disk, chip: Chip { from_notch: 1.0, depth: 250.0 } }
   expect fit_of(samples_of(chipped, 1_440, disk.radius), shape) fails :bad_edge
 }
+
+test "noise on a notch's wall doesn't make two dips of it" {
+  // On each wall, one sample is just within `roundness`, and the next one out is just beyond it.
+  count = each<Size>(3_599, 5_399, 9_168, 14_580)
+  disk = Disk { notch: 30.0 + F64(each(0..20)) / 20.0, radius: 50_000.0 }
+  var samples = samples_of(disk, count, disk.radius)
+  first = samples.find_where(sample => sample < -100) else never
+  last = samples.find_last_where(sample => sample < -100) else never
+  (samples[first - 1], samples[first], samples[last], samples[last + 1]) = (-105, -95, -95, -105)
+  expect notch_error(fit_of(samples, Shape { radius: 50_000 }), disk) < 0.03
+}
