@@ -8,7 +8,7 @@
 pub module
 
 import math { tau }
-import ./profile { Profile, Sector, sector_count, strips_per_sector }
+import ./profile { Profile, Sector, Strips, sector_count }
 
 // In thousandths of a degree, counterclockwise from the x axis.
 pub type Angle = Int where 0 <= it < 360_000
@@ -197,9 +197,11 @@ data Window { middle: Int, reach: Int } where 0 <= middle < sector_count, 0 <= r
 fn Window.first(self) -> Int { @middle - @reach }
 fn Window.last(self) -> Int { @middle + @reach }
 
-// Strips are numbered on from one sector to the next, so these run past the turn's ends too.
-fn Window.first_strip(self) -> Int { @first() * strips_per_sector }
-fn Window.last_strip(self) -> Int { (@last() + 1) * strips_per_sector - 1 }
+// The same in strips, of which a sector has at most ten.
+type Strip = Int where -450 <= it < 4_050
+
+fn Window.first_strip(self, strips: Strips) -> Strip { @first() * strips.per_sector }
+fn Window.last_strip(self, strips: Strips) -> Strip { (@last() + 1) * strips.per_sector - 1 }
 
 // Brings a sector's number back into range, from up to a turn beyond it on either side.
 inline fn wrapped(sector: Int) -> Int {
@@ -379,27 +381,45 @@ fn Edge.measure_dip(self, window: Window) -> Int fails Flaw {
   claim succeeds == is_unbroken(self, window)
   claim if succeeds { is_within(self, window, result) }
 
-  var first = window.first_strip(), last = window.last_strip()
-  while first < last and @strip(first) is not :dipping {
-    invariant every before in window.first_strip()..first { @strip(before) is not :dipping }
+  strips = @profile.strips()
+  var ends: (Int, Int)? = none
+  for strip in window.first_strip(strips)..window.last_strip(strips) + 1 {
+    invariant every done in window.first_strip(strips)..strip {
+      if @dips(strips, done) { ends is some((first, last)) and first <= done <= last }
+    }
 
-    first += 1
+    invariant if ends is some((first, last)) {
+      window.first_strip(strips) <= first <= last < strip and @dips(strips, last)
+    }
+
+    invariant every one in window.first_strip(strips)..strip {
+      every other in one + 1..strip { not is_break(self, one, other) }
+    }
+
+    if not @dips(strips, strip) { continue }
+    if ends is some((_, last)) and could_hide_a_gap(strips, last, strip) {
+      prove is_break(self, last, strip)
+      fail :bad_edge
+    }
+
+    ends = (ends?.0 else strip, strip)
   }
 
-  while first < last and @strip(last) is not :dipping {
-    invariant every after in last + 1..=window.last_strip() { @strip(after) is not :dipping }
-
-    last -= 1
+  (first, last) = ends else return 0
+  prove every strip in first..=last {
+    strips.start_of(strip) <= strips.start_of(last)
+      and strips.start_of(first + 1) <= strips.start_of(strip + 1)
   }
 
-  for between in first + 1..last {
-    invariant every done in first + 1..between { @strip(done) is not :sound }
+  strips.start_of(last) - (strips.start_of(first + 1) - 1)
+}
 
-    if @strip(between) is :sound { fail :bad_edge }
-  }
-
-  proof strips_are_in_order(self, window)
-  if first == last { 0 } else { @strip_start(last) - (@strip_start(first + 1) - 1) }
+// Whether a sample of one strip and a sample of a later one can be two fifths of a degree apart.
+// That's what half a degree of the edge can shrink to, seen from a distant axis. A smaller gap is
+// overlooked, since noise on a notch's wall can make one.
+fn could_hide_a_gap(strips: Strips, one: Int, later: Int) -> Bool {
+  5 * sector_count * (strips.start_of(later + 1) - 1 - strips.start_of(one))
+    >= 2 * strips.sample_count
 }
 
 // How many samples apart a notch's ends can be, if it's this many degrees around from the x axis.
@@ -410,33 +430,24 @@ fn Edge.widest_notch(self, degrees: F64) -> Int {
   rounded((F64(@shape.notch_width) / per_radian * F64(@profile.sample_count) / tau).floor())
 }
 
-type Strip = empty | sound | dipping
-
-// A strip dips if it has a sample that's more than `roundness` inside the circle, wherever in the
+// Whether a strip has a sample that's more than `roundness` inside the circle, wherever in the
 // strip that sample was.
-fn Edge.strip(self, strip: Int) -> Strip {
-  (start, end) = (@strip_start(strip), @strip_start(strip + 1))
-  if start == end { return :empty }
+fn Edge.dips(self, strips: Strips, strip: Strip) -> Bool {
+  claim never panics
 
-  sector = strip.floor_div(strips_per_sector)
-  middle = F64(@sector_start(sector) + @sector_start(sector + 1) - 1) / 2.0
-  to = @points[wrapped(sector)].direction
+  sector = strip.floor_div(strips.per_sector).floor_mod(sector_count)
+  place = strip.floor_mod(strips.per_sector)
+  to = @points[sector].direction
   rim_slope = @circle.slope(to) * tau / F64(@profile.sample_count)
-  lowest_rim =
-    @circle.sample(to) + min(rim_slope * (F64(start) - middle), rim_slope * (F64(end - 1) - middle))
-  lowest = @profile.lows[wrapped(sector)][strip.floor_mod(strips_per_sector)]
-  if F64(lowest) < lowest_rim - F64(@shape.roundness) { :dipping } else { :sound }
-}
 
-// The number of a strip's first sample, counting on past either end of the turn.
-fn Edge.strip_start(self, strip: Int) -> Int {
-  sector = strip.floor_div(strips_per_sector)
-  skipped = strip.floor_mod(strips_per_sector) * @profile.strip_size()
-  min(@sector_start(sector) + skipped, @sector_start(sector + 1))
-}
-
-fn Edge.sector_start(self, sector: Int) -> Int {
-  @profile.start_of(wrapped(sector)) + sector.floor_div(sector_count) * @profile.sample_count
+  // Positions are counted in samples, from the sector's middle.
+  middle = F64(
+    strips.start_of(strip - place) + strips.start_of(strip - place + strips.per_sector) - 1
+  ) / 2.0
+  (first, last) =
+    (F64(strips.start_of(strip)) - middle, F64(strips.start_of(strip + 1) - 1) - middle)
+  lowest_rim = @circle.sample(to) + min(rim_slope * first, rim_slope * last)
+  F64(@profile.lows[sector][place]) < lowest_rim - F64(@shape.roundness)
 }
 
 // How far a sector's mean is beyond the circle.
@@ -501,31 +512,32 @@ spec fn is_on(circle: Circle, shape: Shape, sector: Sector, point: Point) -> Boo
   not (F64(sector.lowest) < rim - slack or F64(sector.highest) > rim + slack)
 }
 
-// No sound strip of the window has a dipping one on each side of it.
 spec fn is_unbroken(edge: Edge, window: Window) -> Bool {
-  every one in window.first_strip()..=window.last_strip() {
-    every other in one + 1..=window.last_strip() {
-      if edge.strip(one) is :dipping and edge.strip(other) is :dipping {
-        every between in one + 1..other { edge.strip(between) is not :sound }
-      }
-    }
+  strips = edge.profile.strips()
+  every one in window.first_strip(strips)..=window.last_strip(strips) {
+    every other in one + 1..=window.last_strip(strips) { not is_break(edge, one, other) }
   }
+}
+
+// Both strips dip, none between them does, and their furthest samples are 0.4 degrees apart or
+// more.
+spec fn is_break(edge: Edge, one: Strip, other: Strip) -> Bool {
+  strips = edge.profile.strips()
+  edge.dips(strips, one)
+    and edge.dips(strips, other)
+    and (every between in one + 1..other { not edge.dips(strips, between) })
+    and 900 * (strips.start_of(other + 1) - 1 - strips.start_of(one)) >= strips.sample_count
 }
 
 // Any two strips of the window that dip have samples that are no further apart than this.
 spec fn is_within(edge: Edge, window: Window, width: Int) -> Bool {
-  every one in window.first_strip()..=window.last_strip() {
-    every other in one + 1..=window.last_strip() {
-      if edge.strip(one) is :dipping and edge.strip(other) is :dipping {
-        edge.strip_start(other) - edge.strip_start(one + 1) < width
+  strips = edge.profile.strips()
+  every one in window.first_strip(strips)..=window.last_strip(strips) {
+    every other in one + 1..=window.last_strip(strips) {
+      if edge.dips(strips, one) and edge.dips(strips, other) {
+        strips.start_of(other) - strips.start_of(one + 1) < width
       }
     }
-  }
-}
-
-proof fn strips_are_in_order(edge: Edge, window: Window) {
-  claim every one in window.first_strip()..=window.last_strip() {
-    every other in one..=window.last_strip() { edge.strip_start(one) <= edge.strip_start(other) }
   }
 }
 

@@ -328,3 +328,15 @@ test "noise on a notch's wall doesn't make two dips of it" {
   (samples[first - 1], samples[first], samples[last], samples[last + 1]) = (-105, -95, -95, -105)
   expect notch_error(fit_of(samples, Shape { radius: 50_000 }), disk) < 0.03
 }
+
+test "a sound wafer is found through 10 micrometers of noise, at any size and sample count" (
+  seed: u32,
+) {
+  var rng = random.new(seed)
+  trial = random_trial(edit rng)
+  disk = Disk { ..trial.disk, notch_depth: drawn(edit rng, 1_100.0, 1_700.0) }
+  samples = samples_of(disk, trial.count, disk.radius)
+    .map(sample => Sample(sample + rounded(10.0 * rng.normal())))
+  found = fit_of(samples, Shape { radius: u32(rounded(disk.radius)) })
+  expect offset_error(found, disk) < 3.0 and notch_error(found, disk) < 0.2
+}

@@ -21,11 +21,23 @@ pub data Sector {
   highest: Sample = -32_768,
 }
 
-// A degree is too coarse to tell a chip from the notch beside it. So each sector is also cut into
-// strips, and these are their lowest samples. The last strip may be short, and any after it empty.
-pub type Lows = [Sample; strips_per_sector]
+// A degree is too coarse to tell a chip from the notch beside it. So each sector is also cut evenly
+// into strips, which are numbered on from one sector to the next. Some may have no sample.
+pub data Strips { sample_count: SampleCount, per_sector: Int } where 1 <= per_sector <= most_strips
 
-pub const strips_per_sector = 10
+const most_strips = 10
+
+// The number of a strip's first sample. Both numbers may run past either end of the turn.
+pub fn Strips.start_of(self, strip: Int) -> Int {
+  claim every k: Int {
+    (k >= result) == (k * 360 * @per_sector >= strip * @sample_count)
+  }
+
+  (strip * @sample_count).ceil_div(sector_count * @per_sector)
+}
+
+// The lowest sample of each of a sector's strips.
+pub type Lows = [Sample; most_strips]
 
 pub data TooManySamples {}
 
@@ -38,7 +50,7 @@ pub type Profile {
   pub readonly sample_count: SampleCount,
   pub readonly received: Size = 0,
   pub readonly sectors: [Sector; sector_count] = [Sector {}; sector_count],
-  pub readonly lows: [Lows; sector_count] = [[32_767; strips_per_sector]; sector_count],
+  pub readonly lows: [Lows; sector_count] = [[32_767; most_strips]; sector_count],
 } where received <= sample_count
 
 pub fn Profile.new(sample_count: SampleCount) -> Profile { Profile { sample_count } }
@@ -54,13 +66,14 @@ pub fn Profile.start_of(self, sector: Int) -> Int {
   (sector * @sample_count + sector_count - 1) / sector_count
 }
 
-// A strip is at most a fifth of a degree, unless it's one sample. So half a degree of the edge
-// always has a whole strip in it, even from an axis that's a fifth of the radius further away.
-pub fn Profile.strip_size(self) -> Int {
-  claim result == 1 or 1 < result <= @sample_count / (5 * 360)
-  claim result * strips_per_sector * 360 >= @sample_count
+// A strip's samples take up at most a fifth of a degree, unless there's only one.
+pub fn Profile.strips(self) -> Strips {
+  spec largest = @sample_count.ceil_div(360 * result.per_sector)
+  claim result.sample_count == @sample_count
+  claim largest == 1 or largest * 5 * 360 <= @sample_count
 
-  max(1, @sample_count / (5 * sector_count))
+  size = max(1, @sample_count / (5 * sector_count))
+  Strips { sample_count: @sample_count, per_sector: @sample_count.ceil_div(sector_count * size) }
 }
 
 // Takes the next samples of the turn. How they're cut into chunks makes no difference.
@@ -84,48 +97,48 @@ pub simd fn Profile.add(edit self, samples: [Sample]) fails TooManySamples {
 
   first = @received
   end = first + samples.size
-  strip_size = @strip_size()
+  strips = @strips()
   for sector in first * sector_count / @sample_count..sector_count {
     invariant every done in 0..sector { has_its_share(old self, samples, done, @sectors[done]) }
     invariant every done in 0..sector { has_its_lows(old self, samples, done, @lows[done]) }
     invariant every later in sector..sector_count { @sectors[later] == (old @sectors)[later] }
     invariant every later in sector..sector_count { @lows[later] == (old @lows)[later] }
 
-    start = @start_of(sector)
-    if start >= end { break }
-    stop = min(@start_of(sector + 1), end)
-    edit lows = @lows[sector]
-    @sectors[sector].add_strips(edit lows, samples, start - first, stop - first, strip_size)
+    proof strips_fill_sectors(old self)
+    if @start_of(sector) >= end { break }
+    @sectors[sector].add_strips(edit @lows[sector], strips, sector, samples, first)
   }
 
   @received = end
 }
 
-// Takes in the samples before `stop` of a sector whose first would be at `start`. That's negative
-// if an earlier chunk began the sector.
+// Takes in this sector's share of the samples, which begin with sample number `first`.
 inline fn Sector.add_strips(
   edit self,
   edit lows: Lows,
+  strips: Strips,
+  sector: Int,
   samples: [Sample],
-  start: Int,
-  stop: Int,
-  strip_size: Int,
+  first: Size,
 ) {
-  proved require max(start, 0) <= stop <= samples.size
-    and stop - start <= strips_per_sector * strip_size
+  proved require 0 <= sector < sector_count
 
-  claim has_added(old self, self, samples, max(start, 0), stop, start)
-  claim has_lowered(old lows, lows, samples, start, stop, strip_size)
+  spec base = sector * strips.per_sector
+  spec stop = min(max(strips.start_of(base + strips.per_sector) - first, 0), samples.size)
+  spec origin = strips.start_of(base) - first
+  claim has_added(old self, self, samples, min(max(origin, 0), samples.size), stop, origin)
+  claim has_lowered(old lows, lows, strips, sector, samples, first, strips.per_sector)
 
-  var from = max(start, 0)
-  for strip in 0..strips_per_sector {
-    invariant from == min(max(start + strip * strip_size, 0), stop)
-    invariant has_added(old self, self, samples, max(start, 0), from, start)
-    invariant has_lowered(old lows, lows, samples, start, from, strip_size)
+  start = strips.start_of(sector * strips.per_sector) - first
+  var from = start.clamp(0, samples.size)
+  spec begun = from
+  for strip in 0..strips.per_sector {
+    invariant from == min(max(strips.start_of(base + strip) - first, 0), samples.size)
+    invariant has_added(old self, self, samples, begun, from, start)
+    invariant has_lowered(old lows, lows, strips, sector, samples, first, strip)
 
-    if from == stop { break }
-    to = min(max(start + (strip + 1) * strip_size, 0), stop)
-    proof runs_add_up(old self, self, samples, max(start, 0), from, start)
+    to = (strips.start_of(sector * strips.per_sector + strip + 1) - first).clamp(0, samples.size)
+    proof runs_add_up(old self, self, samples, begun, from, start)
     lows[strip] = min(lows[strip], @add_strip(samples[from..to], from - start))
     from = to
   }
@@ -192,35 +205,37 @@ spec fn has_its_share(before: Profile, samples: [Sample], sector: Int, totals: S
 // Each strip of this sector has taken in just its own share of the samples.
 spec fn has_its_lows(before: Profile, samples: [Sample], sector: Int, lows: Lows) -> Bool {
   opaque
-  start = (sector * before.sample_count + 359) / 360 - before.received
-  end = ((sector + 1) * before.sample_count + 359) / 360 - before.received
+  strips = before.strips()
   0 <= sector < 360
     and has_lowered(
       before.lows[sector],
       lows,
+      strips,
+      sector,
       samples,
-      start,
-      min(end, samples.size),
-      before.strip_size(),
+      before.received,
+      strips.per_sector,
     )
 }
 
+// That's so of the sector's first `count` strips, and the rest are as they were.
 spec fn has_lowered(
   before: Lows,
   after: Lows,
+  strips: Strips,
+  sector: Int,
   samples: [Sample],
-  start: Int,
-  stop: Int,
-  size: Int,
+  first: Int,
+  count: Int,
 ) -> Bool {
-  every strip in 0..strips_per_sector {
-    is_lowest(
-      before[strip],
-      after[strip],
-      samples,
-      start + strip * size,
-      min(start + (strip + 1) * size, stop),
-    )
+  every i in 0..most_strips {
+    strip = sector * strips.per_sector + i
+    (from, to) = (strips.start_of(strip) - first, strips.start_of(strip + 1) - first)
+    if i < count {
+      is_lowest(before[i], after[i], samples, from, to)
+    } else {
+      after[i] == before[i]
+    }
   }
 }
 
@@ -258,6 +273,22 @@ spec fn moment_of(samples: [Sample], from: Int, to: Int, start: Int) -> Int {
 
   if not 0 <= from < to <= samples.size { return 0 }
   moment_of(samples, from, to - 1, start) + (to - 1 - start) * samples[to - 1]
+}
+
+// A sector's strips start where it does, and no later sector's start before that.
+proof fn strips_fill_sectors(profile: Profile) {
+  spec strips = profile.strips()
+  claim every sector in 0..=sector_count {
+    strips.start_of(sector * strips.per_sector) == profile.start_of(sector)
+  }
+
+  claim every sector in 0..sector_count {
+    every i in 0..=strips.per_sector {
+      profile.start_of(sector)
+        <= strips.start_of(sector * strips.per_sector + i)
+        <= profile.start_of(sector + 1)
+    }
+  }
 }
 
 // Taking in one run and then the next is the same as taking in both at once.

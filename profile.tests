@@ -15,18 +15,13 @@ fn plain_sectors(samples: [Sample]) -> List<Sector> {
   })
 }
 
-// The same for the strips, which are counted off from the first sample of each degree.
+// The same for the strips.
 fn plain_lows(samples: [Sample]) -> List<Lows> {
-  var lows = List<Lows>(), position = 0
+  count = Profile.new(samples.size).strips().per_sector
+  var lows = List<Lows>.filled(360, [32_767; 10])
   for k, sample in samples {
-    if k * 360 / samples.size == lows.size {
-      lows.push([32_767; 10])
-      position = 0
-    }
-
-    edit low = lows[lows.size - 1][position / max(1, samples.size / 1_800)]
-    low = min(low, sample)
-    position += 1
+    strip = k * 360 * count / samples.size
+    lows[strip / count][strip % count] = min(lows[strip / count][strip % count], sample)
   }
 
   lows
