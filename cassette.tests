@@ -287,3 +287,27 @@ test "a slant that a narrow beam takes for a stack or a pair still blocks the sl
   expect List.filled_by(4, slot => close.read_slot(shadows, slot).slot)
     == [:unclear, :doubled, :unclear, :empty]
 }
+
+test "a slant over three slots only passes for a pair in a close cassette, with a narrow beam" {
+  (pitch, thickness, widest) = each((10_000, 775, 6), (6_350, 725, 10), (4_760, 525, 11))
+  beam_span = each(10..=14)
+  other = Layout { pitch, thickness, beam_span }
+
+  // The thinnest wafer, with each side as near to the other as it can rest, casts the least shadow.
+  seen = 2 * (pitch - 500) * beam_span / 100
+  reading = read_stack(other, 1, -seen / 2, seen + thickness - 150)
+  expect (reading == Reading { slot: :doubled, wafer_count: 2 }) == (beam_span <= widest)
+}
+
+test "two wafers that are thinner than allowed can pass for one" {
+  expect [925, 926, 1_162, 1_163].map(size => read_stack(layout, 1, 0, size)) == [
+    Reading { slot: :single, wafer_count: 1 },
+    Reading { slot: :unclear, wafer_count: 1 },
+    Reading { slot: :unclear, wafer_count: 1 },
+    Reading { slot: :doubled, wafer_count: 2 },
+  ]
+}
+
+test "two slanted wafers that lie together count as one" {
+  expect counts([24_000, 27_550]) == [0, 1, 0, 0]
+}

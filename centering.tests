@@ -224,6 +224,12 @@ test "a chip 1.2 degrees from the notch is a bad edge, however the wafer lies" {
   expect fit_of(samples_of(Disk { ..disk, chip })) fails :bad_edge
 }
 
+test "a chip that's only just deeper than `roundness` is a bad edge beside the notch too" {
+  chip = Chip { from_notch: each(-1.1, 1.1), depth: 130.0 }
+  disk = off_center(4_000.0, each(0.0, 90.0, 270.0), each(0.0, 0.25, 0.5, 0.75))
+  expect fit_of(samples_of(Disk { ..disk, chip })) fails :bad_edge
+}
+
 test "a shallow, standard or deep notch is found far off center, with noise or without" {
   var rng = random.new(1)
   lying = off_center(4_900.0, each(0.0, 90.0, 180.0, 270.0), each(0.0, 30.5, 359.2))
@@ -339,4 +345,30 @@ test "a sound wafer is found through 10 micrometers of noise, at any size and sa
     .map(sample => Sample(sample + rounded(10.0 * rng.normal())))
   found = fit_of(samples, Shape { radius: u32(rounded(disk.radius)) })
   expect offset_error(found, disk) < 3.0 and notch_error(found, disk) < 0.2
+}
+
+// These hold the limits that README.md gives.
+
+test "a chip that passes for part of a standard notch turns it by under 0.8 degrees" (seed: u32) {
+  var rng = random.new(seed)
+  chip = Chip {
+    from_notch: 3.0 * rng.float() - 1.5,
+    width: 4_000.0 * rng.float(),
+    depth: drawn(edit rng, 200.0, 2_100.0),
+  }
+
+  disk = Disk { ..random_disk(edit rng), chip }
+  found = fit_of(samples_of(disk)) catch :bad_edge | :too_far_off { return }
+  expect notch_error(found, disk) < 0.8 and offset_error(found, disk) < 1.0
+}
+
+test "a deep chip that all but touches the notch turns it by nearly that much" {
+  chip = Chip { from_notch: -0.98, width: 1_580.0, depth: 2_000.0 }
+  disk = Disk { x: 4_900.0, notch: 30.18, chip }
+  expect 0.7 < notch_error(fit_of(samples_of(disk)), disk) < 0.8
+}
+
+test "on a wafer with no notch, a lone chip passes for one" {
+  disk = Disk { notch_depth: 0.0, chip: Chip { from_notch: 200.0 } }
+  expect fit_of(samples_of(disk)).notch == 200_000
 }
