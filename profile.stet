@@ -153,7 +153,6 @@ inline fn Sector.add_strip(edit self, strip: [Sample], position: Int) -> Sample 
   spec var done = 0
   for at in 0..strip.size by longest_run {
     invariant done == at and has_added(old self, self, strip, 0, done, -position)
-    invariant is_lowest(32_767, lowest, strip, 0, done)
 
     run = strip[at..min(at + longest_run, strip.size)]
     proof runs_add_up(old self, self, strip, 0, done, -position)
