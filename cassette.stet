@@ -512,7 +512,7 @@ pub proof fn cross_slotted_is_slant(layout: Layout, shadow: Shadow, lower: Int) 
   claim intrudes(layout, shadow, lower) and intrudes(layout, shadow, lower + 1)
 }
 
-// A slanted wafer as it really lies, with the heights of its underside at its two sides.
+// For the claims, a slanted wafer as it really lies, with the height of its underside at each side.
 pub data Slant { lower: Height, upper: Height, thickness: Length } where lower <= upper
 
 // The wafer is of an allowed thickness, and the shadow has the same middle, and takes in the beam's

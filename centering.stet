@@ -22,7 +22,7 @@ pub data Offset { x: i32 = 0, y: i32 = 0 }
 pub data Shape {
   radius: u32 = 150_000,
   radius_tolerance: u16 = 500,
-  notch_width: u16 = 3_500,  // the widest that a notch may be
+  notch_width: u16 = 3_500,  // the widest that a notch may be, however deep it is
   notch_depth: u16 = 1_000,  // the usual depth; from about half to twice this is accepted
   roundness: u16 = 100,      // how far any other sample may stray from the circle, noise included
   max_offset: u16 = 5_000,   // the most that the arm can correct
