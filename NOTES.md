@@ -14,6 +14,8 @@ None.
 8. A slot with one wafer of an allowed thickness in it is never called doubled. A pair of such wafers that lies flat always is, unless a slant is in the way too.
 9. The arm never enters a slot that holds either side of a slanted wafer, or that lies between them.
 10. A wafer with a chip half a degree clear of its notch is never reported as centered.
+11. A flat never pulls a wafer off center: no sample from either flat, out to its shallow ends, goes into the centering fit.
+12. A wafer with flats that's reported as centered is centered, is of the expected kind, and has its primary, never its secondary, where it was asked for, after one spin and one pass over the samples. Damage that's too small to be a bad edge can turn it, by as much as README.md gives.
 
 ## Other rules
 - Nobody reaches into a mapped cassette. After any work by hand, the program has to map it again.
@@ -35,9 +37,15 @@ None.
 - A wafer that won't seal in its slot is set down again and stays certain. One that won't seal at the aligner counts as a loss of vacuum.
 - An uncertain wafer's location is the last one that was confirmed.
 - A spin with too few or too many samples is a fault, since the chuck's angle is then in doubt.
-- A wafer that's too far off center, is the wrong size, has no notch or has a bad edge goes back uncorrected. Flats aren't supported, and are refused as flaws.
+- A wafer that's too far off center, is the wrong size, has no notch or has a bad edge goes back uncorrected. So does one that has no primary flat or is the wrong kind. Wafers are notched unless they're described as having flats, and a flat on a notched wafer is a flaw.
 - A wafer whose edge has a ripple that outweighs its notch is refused as a bad edge, even if the ripple is within `roundness`.
 - The notch is one unbroken dip, no wider than `notch_width`. Anything else that's deeper than `roundness` is a bad edge, beside the notch as elsewhere. The driver may overlook less than half a degree, either of sound edge between two dips or of extra width.
+- A description with flats isn't allowed unless every secondary is shorter than every primary, the longest primary is no longer than the radius, and the shortest secondary is more than twice as deep as `roundness`, on a wafer of the nominal radius. The notch's width and depth play no part in it.
+- A good wafer with flats has one primary, and one secondary or none. They're told apart by their lengths alone, straight from end to end. A flat's direction is that of the perpendicular to it from the wafer's center, and the secondary's angle is counterclockwise from the primary.
+- On the ready-made sizes, with 1,440 samples or more and 5 µm of noise, the center is found to 5 µm, the primary's direction to 0.03 degrees, the secondary's angle to 0.1 degrees and the lengths to 0.2 mm, at any allowed offset. A wafer within those margins of a limit may go either way.
+- A sound wafer that's round, or has only a secondary, has no primary flat. One that's good, except that its secondary isn't as expected, is the wrong kind. A secondary is where it's expected if it's within 5 degrees, either way around.
+- Anything else on a wafer with flats is a bad edge: a flat of neither length, two primaries, two secondaries, a notch, or a chip or speck. `roundness` holds along a flat as on the round edge. Two flats with under 5 degrees of round edge between them may be a bad edge too.
+- Where several flaws apply, any of them may be named.
 - A turn needs at least 1,440 samples, and a 450 mm wafer needs more for its notch to be seen every time.
 - `recover` refuses if anything else in the cassette has changed, even for the better. Start a new driver then, which numbers the wafers afresh.
 - The driver sets no time limits. The port's provider does, or the caller's deadline.
