@@ -12,10 +12,16 @@ pub data Disk {
   radius: F64 = 150_000.0,
   thickness: F64 = 775.0,
   chip: Chip? = none,
+  flats: List<Flat> = [],
 }
 
+// A straight cut across the edge, which faces `from_notch` degrees counterclockwise from the notch.
+// For a wafer with flats alone, set `notch_depth` to 0, and let `notch` be the primary's direction.
+pub data Flat { from_notch: F64 = 0.0, length: F64 }
+
 // A piece with square sides that's missing from the edge. Its middle is `from_notch` degrees
-// counterclockwise from the notch, seen from the wafer's center.
+// counterclockwise from the notch, seen from the wafer's center. Its depth is from the edge as it
+// would have been there.
 pub data Chip { from_notch: F64, width: F64 = 1_000.0, depth: F64 = 1_000.0 }
 
 // Returns the disk after its holder has turned counterclockwise.
@@ -33,8 +39,20 @@ pub fn Disk.turned(self, degrees: F64) -> Disk {
 pub fn Disk.edge_distance(self, degrees: F64) -> F64 {
   // This turns the ray onto the x axis.
   seen = @turned(-degrees)
-  rim = seen.x + (@radius * @radius - seen.y * seen.y).sqrt()
-  min(rim, min(seen.x_of_notch(), seen.x_of_chip()))
+  min(seen.x_of_rim(), min(seen.x_of_notch(), seen.x_of_chip()))
+}
+
+// Where the x axis would leave the wafer if it had no notch or chip.
+fn Disk.x_of_rim(self) -> F64 {
+  var rim = @x + (@radius * @radius - @y * @y).sqrt()
+  for flat in @flats {
+    angle = (@notch + flat.from_notch).to_radians()
+    if angle.cos() <= 0.0 { continue }
+    from_center = (@radius * @radius - flat.length * flat.length / 4.0).sqrt()
+    rim = min(rim, @x + (from_center + @y * angle.sin()) / angle.cos())
+  }
+
+  rim
 }
 
 // Where the x axis enters the notch, which is once it has crossed the lines of both walls.
@@ -55,7 +73,8 @@ fn Disk.x_of_chip(self) -> F64 {
   (sin, cos) = (angle.sin(), angle.cos())
   if cos < 0.9 { return F64.infinity() }
 
-  floor = @x + (@radius - chip.depth + @y * sin) / cos
+  edge = Disk { ..self, x: 0.0, y: 0.0, notch: -chip.from_notch }.x_of_rim()
+  floor = @x + (edge - chip.depth + @y * sin) / cos
   aside = (floor - @x) * sin + @y * cos
   to_wall = aside.abs() - chip.width / 2.0
   if to_wall <= 0.0 { return floor }
