@@ -7,6 +7,8 @@
 
 pub module
 
+part flats
+
 import math { tau }
 import ./profile { Profile, Sector, Strips, sector_count }
 
