@@ -7,7 +7,7 @@
 
 pub module
 
-part flats
+part flats, outline
 
 import math { tau }
 import ./profile { Profile, Sector, Strips, sector_count }

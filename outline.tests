@@ -1,0 +1,47 @@
+import random
+import ./disk { Disk, Flat }
+import ./profile { Sample }
+
+fn profile_of(disk: Disk, count: Size = 1_440) -> Profile {
+  var profile = Profile.new(count)
+  profile.add(List.filled_by(count, k => {
+    Sample(rounded(disk.edge_distance(F64(k) * 360.0 / F64(count)) - 50_000.0))
+  }))
+
+  profile
+}
+
+// A 100 mm wafer that lies anyhow, up to this far off center.
+fn lying_anyhow(edit rng: random.Rng, farthest: F64, flats: [Flat]) -> Disk {
+  disk = Disk { notch: 360.0 * rng.float(), notch_depth: 0.0, radius: 50_000.0, flats }
+  Disk { ..disk, x: farthest * rng.float().sqrt() }.turned(360.0 * rng.float())
+}
+
+fn circle_error(circle: Circle, disk: Disk) -> F64 {
+  max((circle.x - disk.x).hypot(circle.y - disk.y), (circle.radius() - disk.radius).abs())
+}
+
+test "a round wafer's spots are on its edge" (seed: u32, extra: u8) {
+  var rng = random.new(seed)
+  disk = lying_anyhow(edit rng, 10_000.0, [])
+  circle = Circle { x: disk.x, y: disk.y, growth: 0.0, nominal: 50_000.0 }
+  for pair in spots_of(profile_of(disk, 1_440 + Int(extra)), 50_000.0) {
+    expect pair.all(spot => circle.depth_of(spot).abs() < 1.0)
+  }
+}
+
+test "the rough circle is found past the two longest flats, at the largest offset" (seed: u32) {
+  var rng = random.new(seed)
+  second = Flat { from_notch: 65.0 + 230.0 * rng.float(), length: 50_000.0 }
+  disk = lying_anyhow(edit rng, 10_000.0, [Flat { length: 50_000.0 }, second])
+  rough = rough_circle(spots_of(profile_of(disk), 50_000.0), Shape { radius: 50_000 })
+  expect circle_error(rough, disk) < 5.0
+}
+
+test "the rough circle is found past four flats" (seed: u32) {
+  var rng = random.new(seed)
+  flats = List.filled_by(4, _ => Flat { from_notch: 360.0 * rng.float(), length: 32_500.0 })
+  disk = lying_anyhow(edit rng, 5_000.0, flats)
+  rough = rough_circle(spots_of(profile_of(disk), 50_000.0), Shape { radius: 50_000 })
+  expect circle_error(rough, disk) < 5.0
+}
