@@ -2,11 +2,23 @@
 // Lengths are in micrometers, and positions are from the chuck's axis.
 //
 // Flats can take up two fifths of the turn, so they can't be found as a notch is, against their
-// neighbors. A rough circle is found first, as the one that most of the edge agrees with.
+// neighbors. A rough circle is found first, as the one that most of the edge agrees with. A line is
+// fitted to each of the two deepest cuts in that, and then the circle is fitted again to the
+// sectors that are clear of both lines.
 
 part of centering
 
 import arrays
+
+data Outline { circle: Circle, lines: Lines }
+type Lines = [Line?; 2]
+
+fn trace_outline(profile: Profile, spots: Spots, rough: Circle, shape: Shape) -> Outline {
+  first = find_line(spots, clear_of([none, none], profile, shape), rough, shape)
+  second = find_line(spots, clear_of([first, none], profile, shape), rough, shape)
+  lines = [first, second]
+  Outline { circle: fit_chosen(spots, clear_of(lines, profile, shape), F64(shape.radius)), lines }
+}
 
 // A place on the edge.
 data Spot { x: F64, y: F64 }
@@ -82,6 +94,15 @@ fn Sums.circle(self, nominal: F64) -> Circle {
   Circle { x, y, growth: radius - nominal, nominal }
 }
 
+// Returns the line that's nearest to the spots, with its normal on the same side as the guess's.
+fn Sums.line(self, guess: Line) -> Line {
+  (xx, xy, yy) = @scatter()
+  across = Direction.of((-2.0 * xy).atan2(yy - xx) / 2.0)
+  side = 1.0.copysign(across.cos * guess.normal.cos + across.sin * guess.normal.sin)
+  normal = Direction { cos: side * across.cos, sin: side * across.sin }
+  Line { normal, distance: (@x * normal.cos + @y * normal.sin) / @count }
+}
+
 inline fn Circle.radius(self) -> F64 { @nominal + @growth }
 
 // How far a spot is inside the circle.
@@ -129,4 +150,71 @@ fn rough_circle(spots: Spots, shape: Shape) -> Circle {
   }
 
   best
+}
+
+// The line of a flat. Its normal points out of the wafer, and its distance is from the axis.
+data Line { normal: Direction, distance: F64 }
+
+// How long a flat the line cuts from the circle.
+fn Line.length(self, circle: Circle) -> F64 {
+  from_center = @distance - circle.along(@normal)
+  2.0 * max(0.0, circle.radius() * circle.radius() - from_center * from_center).sqrt()
+}
+
+// Fits a line to the deepest cut in the chosen sectors, if there's one that could be a flat.
+fn find_line(spots: Spots, chosen: Chosen, circle: Circle, shape: Shape) -> Line? {
+  // A sound edge is within the roundness, and an allowed flat is more than twice as deep.
+  var deepest: Spot? = none, depth = 1.5 * F64(shape.roundness)
+  for sector, pair in spots {
+    if not chosen[sector] { continue }
+    for spot in pair {
+      if circle.depth_of(spot) > depth { (deepest, depth) = (spot, circle.depth_of(spot)) }
+    }
+  }
+
+  spot = try deepest
+  normal = Direction.of((spot.y - circle.y).atan2(spot.x - circle.x))
+  var line = Line { normal, distance: spot.x * normal.cos + spot.y * normal.sin }
+
+  // On an uneven flat, the deepest spot can be far from the middle. Each round squares the error.
+  for _ in 0..5 { line = line.refitted(spots, circle) }
+  line
+}
+
+// Fits the line again, to the spots between its ends.
+fn Line.refitted(self, spots: Spots, circle: Circle) -> Line {
+  // The last degree may be in a sector that's partly round, but a short flat can't spare as much.
+  half = @length(circle) / 2.0
+  reach = half - min(circle.radius() * degree, half / 4.0)
+
+  var sums = Sums {}
+  for pair in spots {
+    for spot in pair {
+      (x, y) = (spot.x - circle.x, spot.y - circle.y)
+      is_facing = x * @normal.cos + y * @normal.sin > 0.0
+      if is_facing and (y * @normal.cos - x * @normal.sin).abs() < reach { sums.add(spot) }
+    }
+  }
+
+  if sums.count < 2.0 { self } else { sums.line(self) }
+}
+
+// Chooses the sectors whose samples all fall short of the lines by more than the roundness. How
+// deep a sample is plays no part, so a flat's shallow ends can't slip into the fit.
+fn clear_of(lines: Lines, profile: Profile, shape: Shape) -> Chosen {
+  var chosen = [false; sector_count]
+  for sector in 0..sector_count {
+    furthest = F64(Int(shape.radius) + profile.sectors[sector].highest + shape.roundness)
+    chosen[sector] = lines.all(line => line?.is_beyond(furthest, sector) else true)
+  }
+
+  chosen
+}
+
+// Whether every ray of the sector runs further than this before it meets the line.
+inline fn Line.is_beyond(self, furthest: F64, sector: Int) -> Bool {
+  to = sector_middles[sector]
+  cos = to.cos * @normal.cos + to.sin * @normal.sin
+  sin = to.sin * @normal.cos - to.cos * @normal.sin
+  furthest * (cos + sin.abs() * (degree / 2.0)) < @distance
 }

@@ -45,3 +45,30 @@ test "the rough circle is found past four flats" (seed: u32) {
   rough = rough_circle(spots_of(profile_of(disk), 50_000.0), Shape { radius: 50_000 })
   expect circle_error(rough, disk) < 5.0
 }
+
+fn outline_of(profile: Profile) -> Outline {
+  (spots, shape) = (spots_of(profile, 50_000.0), Shape { radius: 50_000 })
+  trace_outline(profile, spots, rough_circle(spots, shape), shape)
+}
+
+// A long flat, and one from the shortest that's allowed to nearly as long, 5 degrees clear or more.
+fn two_flats(edit rng: random.Rng) -> List<Flat> {
+  (long, short) = (30_000.0 + 20_000.0 * rng.float(), 9_000.0 + 20_000.0 * rng.float())
+  nearest = 5.0 + ((long / 100_000.0).asin() + (short / 100_000.0).asin()) / degree
+  from_notch = rng.choice([nearest, nearest + (360.0 - 2.0 * nearest) * rng.float()]) else never
+  [Flat { length: long }, Flat { from_notch, length: short }]
+}
+
+test "a line is found for each flat, and the circle for the rest" (seed: u32, extra: u8) {
+  var rng = random.new(seed)
+  disk = lying_anyhow(edit rng, 10_000.0, two_flats(edit rng).first_items(rng.below(3)))
+  outline = outline_of(profile_of(disk, 1_440 + Int(extra)))
+  expect circle_error(outline.circle, disk) < 0.5
+  expect outline.lines.count(line => line is not none) == disk.flats.size
+  for number, flat in disk.flats {
+    line = outline.lines[number] else never
+    wanted = Direction.of((disk.notch + flat.from_notch) * degree)
+    expect (line.normal.cos - wanted.cos).hypot(line.normal.sin - wanted.sin) < 0.01 * degree
+    expect line.length(outline.circle).is_near(flat.length, 20.0)
+  }
+}
