@@ -218,3 +218,56 @@ inline fn Line.is_beyond(self, furthest: F64, sector: Int) -> Bool {
   sin = to.sin * @normal.cos - to.cos * @normal.sin
   furthest * (cos + sin.abs() * (degree / 2.0)) < @distance
 }
+
+// Whether the edge keeps within the roundness of the outline, all the way around.
+fn Outline.is_followed(self, profile: Profile, shape: Shape) -> Bool {
+  for sector in 0..sector_count {
+    if not @is_followed_in(sector, profile, F64(shape.roundness)) { return false }
+  }
+
+  true
+}
+
+// Toward a flat's end the edge moves by several roundnesses in a degree, so this goes by strips. A
+// chip makes a strip's lowest sample too low, and a speck that covers the strip makes it too high.
+// A narrower speck only shows in the sector's highest.
+fn Outline.is_followed_in(self, sector: Int, profile: Profile, roundness: F64) -> Bool {
+  strips = profile.strips()
+  var highest = F64.min_value()
+  for place in 0..strips.per_sector {
+    strip = sector * strips.per_sector + place
+    (start, end) = (strips.start_of(strip), strips.start_of(strip + 1))
+    if start == end { continue }
+    span = @span(ray(profile, sector, F64(start)), ray(profile, sector, F64(end - 1)))
+    if not F64(profile.lows[sector][place]).is_near(span.lowest, roundness) { return false }
+    highest = max(highest, span.highest)
+  }
+
+  F64(profile.sectors[sector].highest) <= highest + roundness
+}
+
+data Span { lowest: F64, highest: F64 }
+
+// The range of the samples that the outline would give between two rays that are close together.
+// The circle and the lines are taken one by one, since a corner can lie between the rays.
+fn Outline.span(self, first: Direction, last: Direction) -> Span {
+  (one, other) = (@circle.reach(first), @circle.reach(last))
+  var lowest = min(one, other), highest = max(one, other)
+  for found in @lines {
+    line = found else continue
+    (start, end) = (line.reach(first), line.reach(last))
+    (lowest, highest) = (min(lowest, min(start, end)), min(highest, max(start, end)))
+  }
+
+  Span { lowest: lowest - @circle.nominal, highest: highest - @circle.nominal }
+}
+
+// How far a ray from the axis runs before it meets the circle, or the line.
+inline fn Circle.reach(self, to: Direction) -> F64 {
+  @along(to) + (@radius() * @radius() - @across(to) * @across(to)).sqrt()
+}
+
+inline fn Line.reach(self, to: Direction) -> F64 {
+  cos = to.cos * @normal.cos + to.sin * @normal.sin
+  if cos > 0.0 { @distance / cos } else { F64.infinity() }
+}

@@ -2,14 +2,19 @@ import random
 import ./disk { Disk, Flat }
 import ./profile { Sample }
 
-fn profile_of(disk: Disk, count: Size = 1_440) -> Profile {
-  var profile = Profile.new(count)
-  profile.add(List.filled_by(count, k => {
+fn readings_of(disk: Disk, count: Size) -> List<Sample> {
+  List.filled_by(count, k => {
     Sample(rounded(disk.edge_distance(F64(k) * 360.0 / F64(count)) - 50_000.0))
-  }))
+  })
+}
 
+fn profile_from(samples: [Sample]) -> Profile {
+  var profile = Profile.new(samples.size)
+  profile.add(samples)
   profile
 }
+
+fn profile_of(disk: Disk, count: Size = 1_440) -> Profile { profile_from(readings_of(disk, count)) }
 
 // A 100 mm wafer that lies anyhow, up to this far off center.
 fn lying_anyhow(edit rng: random.Rng, farthest: F64, flats: [Flat]) -> Disk {
@@ -71,4 +76,32 @@ test "a line is found for each flat, and the circle for the rest" (seed: u32, ex
     expect (line.normal.cos - wanted.cos).hypot(line.normal.sin - wanted.sin) < 0.01 * degree
     expect line.length(outline.circle).is_near(flat.length, 20.0)
   }
+}
+
+test "a sound edge follows its outline to 3 micrometers, at its corners too" (seed: u32) {
+  var rng = random.new(seed)
+  disk = lying_anyhow(edit rng, 10_000.0, two_flats(edit rng))
+  profile = profile_of(disk, Size(rng.between(1_440, 9_000)))
+  expect outline_of(profile).is_followed(profile, Shape { radius: 50_000, roundness: 3 })
+}
+
+test "an edge doesn't follow its outline if a fifth of a degree or so is too low or too high" (
+  seed: u32,
+) {
+  var rng = random.new(seed)
+  var samples = readings_of(lying_anyhow(edit rng, 10_000.0, two_flats(edit rng)), 7_200)
+
+  // Seven samples always cover a strip. They can draw a short flat's line 20 micrometers their way.
+  (start, change) = (rng.below(7_200), each<Sample>(-130, 130))
+  for k in start..start + 7 { samples[k % 7_200] += change }
+  profile = profile_from(samples)
+  expect not outline_of(profile).is_followed(profile, Shape { radius: 50_000 })
+}
+
+test "an edge doesn't follow its outline if one sample stands out of a flat's middle" {
+  flats: List<Flat> = [Flat { length: 32_500.0 }]
+  var samples = readings_of(Disk { notch_depth: 0.0, radius: 50_000.0, flats }, 7_200)
+  samples[each(0, 1, 7_199)] += 115
+  profile = profile_from(samples)
+  expect not outline_of(profile).is_followed(profile, Shape { radius: 50_000 })
 }
