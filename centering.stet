@@ -3,7 +3,7 @@
 // An off-center wafer's edge traces a sinusoid. The notch is found first, as the one sector that
 // dips below its neighbors, and the sinusoid is fitted by least squares to the sectors away from
 // it. The notch's direction is then the centroid of what's missing from under that curve, which
-// has to be one narrow dip.
+// has to be one narrow dip. Wafers with flats are fitted another way, in flats.stet.
 
 pub module
 
@@ -20,7 +20,8 @@ pub data Offset { x: i32 = 0, y: i32 = 0 }
 // What a good wafer looks like. The defaults are for one of 300 mm with a standard notch.
 //
 // The `where` keeps a stray sample from passing for the notch. It also keeps the notch and the
-// offset small beside the wafer, since otherwise the edge is no longer a sinusoid.
+// offset small beside the wafer, since otherwise the edge is no longer a sinusoid. A wafer with
+// `flats` has no notch, so the notch's sizes then play no part.
 pub data Shape {
   radius: u32 = 150_000,
   radius_tolerance: u16 = 500,
@@ -28,19 +29,22 @@ pub data Shape {
   notch_depth: u16 = 1_000,  // the usual depth; from about half to twice this is accepted
   roundness: u16 = 100,      // how far any other sample may stray from the circle, noise included
   max_offset: u16 = 5_000,   // the most that the arm can correct
+  flats: Flats? = none,
 }
-  where 2 * Int(roundness) < notch_depth
-    and 0 < 4 * Int(notch_width) <= radius
-    and 5 * Int(max_offset) <= radius
+  where 5 * Int(max_offset) <= radius and match flats {
+    none => 2 * Int(roundness) < notch_depth and 0 < 4 * Int(notch_width) <= radius
+    some(described) => described.suit(radius, roundness)
+  }
 
 pub data Fit {
   offset: Offset,  // of the wafer's center from the chuck's axis
-  notch: Angle,    // seen from the wafer's center
+  notch: Angle,    // or the primary flat's direction, seen from the wafer's center
   radius: Int,
+  flats: FoundFlats? = none,  // none for a notched wafer
 }
 
 // Why a wafer couldn't be centered.
-pub type Flaw = too_far_off | wrong_size | no_notch | bad_edge
+pub type Flaw = too_far_off | wrong_size | no_notch | bad_edge | no_primary_flat
 
 Flaw is Shown {
   fn text(self) -> Text {
@@ -49,6 +53,7 @@ Flaw is Shown {
       :wrong_size => "the wafer is the wrong size"
       :no_notch => "the wafer has no notch"
       :bad_edge => "the wafer's edge is chipped, dirty or out of round"
+      :no_primary_flat => "the wafer has no primary flat"
     }
   }
 }
@@ -57,6 +62,15 @@ pub fn fit(profile: Profile, shape: Shape) -> Fit fails Flaw {
   require profile.is_complete()
 
   claim never allocates
+
+  match shape.flats {
+    none => fit_notched(profile, shape)
+    some(flats) => fit_with_flats(profile, shape, flats)
+  }
+}
+
+fn fit_notched(profile: Profile, shape: Shape) -> Fit fails Flaw {
+  require profile.is_complete() and shape.flats is none
 
   // The offset and the radius are those of the circle that's fitted outside the window, and every
   // sample there lies on that circle.
@@ -100,8 +114,7 @@ pub fn fit(profile: Profile, shape: Shape) -> Fit fails Flaw {
   points = points_of(profile)
   window = find_notch(points, shape)
   circle = fit_circle(points, window, F64(shape.radius))
-  if circle.x.hypot(circle.y) > F64(shape.max_offset) { fail :too_far_off }
-  if circle.growth.abs() > F64(shape.radius_tolerance) { fail :wrong_size }
+  circle.check_limits(shape)
 
   edge = Edge { profile, points, circle, shape }
   for sector in window.last() + 1..window.first() + sector_count {
@@ -221,6 +234,8 @@ fn Shape.notch_degrees(self) -> F64 { F64(@notch_width) / F64(@radius - @max_off
 
 // The same angle in whole sectors. It's worked out in integers, so no rounding can leave it short.
 fn Shape.notch_reach(self) -> Int {
+  proved require @flats is none
+
   claim never panics
   claim 0 <= result <= 45
   claim every size: Int {
@@ -235,6 +250,8 @@ const pi_in_millionths = 3_141_592  // Rounding it down can only widen the windo
 // The deepest sector holds some of the notch, so all of it is within a notch's width of that one.
 // No threshold decides which samples are the notch's, so its shallow ends can't slip into the fit.
 fn find_notch(points: Points, shape: Shape) -> Window {
+  proved require shape.flats is none
+
   claim never panics
   claim result.reach == shape.notch_reach()
 
@@ -259,6 +276,11 @@ data Circle { x: F64, y: F64, growth: F64, nominal: F64 }
 
 inline fn Circle.along(self, to: Direction) -> F64 { @x * to.cos + @y * to.sin }
 inline fn Circle.across(self, to: Direction) -> F64 { @y * to.cos - @x * to.sin }
+
+inline fn Circle.check_limits(self, shape: Shape) fails Flaw {
+  if @x.hypot(@y) > F64(shape.max_offset) { fail :too_far_off }
+  if @growth.abs() > F64(shape.radius_tolerance) { fail :wrong_size }
+}
 
 // How far the edge falls short of the sinusoid, where the ray misses the wafer's center. These are
 // the first two terms of r - sqrt(r² - across²).
@@ -462,8 +484,11 @@ fn Edge.excess(self, at: Int) -> F64 {
 fn Circle.direction_from_center(self, from_axis: F64, notch_depth: F64) -> Angle {
   to = Direction.of(from_axis * degree)
   distance = @nominal + @sample(to) - notch_depth / 3.0  // This is to the V's centroid.
-  radians = (distance * to.sin - @y).atan2(distance * to.cos - @x)
-  rounded(radians / degree * 1_000.0).floor_mod(360_000)
+  angle_toward(distance * to.cos - @x, distance * to.sin - @y)
+}
+
+fn angle_toward(x: F64, y: F64) -> Angle {
+  rounded(y.atan2(x) / degree * 1_000.0).floor_mod(360_000)
 }
 
 // Whatever the sectors in the window hold, the fit is the same to the last bit.
@@ -477,6 +502,7 @@ pub proof fn notch_is_left_out(a: Points, b: Points, window: Window, nominal: F6
 
 // Two turns that set aside the same sectors, and agree on the others, give the same center.
 pub proof fn fit_ignores_window(a: Profile, b: Profile, shape: Shape, window: Window) {
+  require shape.flats is none
   require a.is_complete() and b.is_complete() and a.sample_count == b.sample_count
   require window == find_notch(points_of(a), shape) and window == find_notch(points_of(b), shape)
   require every sector in 0..sector_count {

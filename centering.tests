@@ -151,7 +151,7 @@ test "a step in the edge isn't taken for the notch" {
 }
 
 test "nonsense from the sensor is refused, whatever the shape" (shape: Shape, levels: [Sample; 3]) {
-  // Three level stretches never have a dip that's as narrow as a notch.
+  // Three level stretches never have a dip that's as narrow as a notch, or as straight as a flat.
   expect fit_of(List.filled_by(1_440, k => levels[k / 480]), shape) fails _
 }
 
@@ -160,7 +160,9 @@ test "an offset turns with the chuck" {
   expect Offset { x: 1_000 }.turned(330_000) == Offset { x: 866, y: -500 }
 }
 
-test "the window reaches as far as a notch is wide, and under a sector more" (shape: Shape) {
+type Notched = Shape where it.flats is none
+
+test "the window reaches as far as a notch is wide, and under a sector more" (shape: Notched) {
   expect shape.notch_degrees() <= F64(shape.notch_reach()) < shape.notch_degrees() + 1.000_01
 }
 

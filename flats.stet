@@ -7,6 +7,7 @@ pub data FlatLength { nominal: u32, tolerance: u32 }
 
 fn FlatLength.shortest(self) -> Int { Int(@nominal) - @tolerance }
 fn FlatLength.longest(self) -> Int { Int(@nominal) + @tolerance }
+fn FlatLength.allows(self, length: Int) -> Bool { @shortest() <= length <= @longest() }
 
 // A good wafer has one primary, and one secondary or none.
 pub data Flats { primary: FlatLength, secondary: FlatLength }
@@ -24,4 +25,84 @@ pub fn Flats.suit(self, radius: u32, roundness: u16) -> Bool {
     and shortest > 0
     and depth < radius
     and shortest * shortest > 4 * depth * (2 * i128(radius) - depth)
+}
+
+// The two usual sizes. Their other limits are the defaults.
+pub fn Shape.with_flats_100mm() -> Shape {
+  primary = FlatLength { nominal: 32_500, tolerance: 2_500 }
+  secondary = FlatLength { nominal: 18_000, tolerance: 2_000 }
+  Shape { radius: 50_000, flats: Flats { primary, secondary } }
+}
+
+pub fn Shape.with_flats_150mm() -> Shape {
+  primary = FlatLength { nominal: 57_500, tolerance: 2_500 }
+  secondary = FlatLength { nominal: 37_500, tolerance: 2_500 }
+  Shape { radius: 75_000, flats: Flats { primary, secondary } }
+}
+
+// What a wafer was found to have. The primary's direction is its Fit's `notch`.
+pub data FoundFlats { primary_length: Int, secondary: Secondary? }
+
+// `from_primary` is counterclockwise.
+pub data Secondary { length: Int, from_primary: Angle }
+
+fn fit_with_flats(profile: Profile, shape: Shape, flats: Flats) -> Fit fails Flaw {
+  spots = spots_of(profile, F64(shape.radius))
+  rough = rough_circle(spots, shape)
+  outline = trace_outline(profile, spots, rough, shape)
+  if not outline.is_followed(profile, shape) {
+    // Damage can pull the outline's circle past a limit, but hardly moves the rough one.
+    rough.check_limits(shape)
+    fail :bad_edge
+  }
+
+  circle = outline.circle
+  circle.check_limits(shape)
+  if outline.are_flats_crowded() { fail :bad_edge }
+  (primary, secondary) = flats.identify(outline.cut(0), outline.cut(1))
+  Fit {
+    offset: Offset { x: i32(rounded(circle.x)), y: i32(rounded(circle.y)) },
+    notch: primary.direction,
+    radius: shape.radius + rounded(circle.growth),
+    flats: FoundFlats { primary_length: primary.length, secondary },
+  }
+}
+
+// A measured flat, which could still be either or neither.
+data Cut { direction: Angle, length: Int }
+
+fn Outline.cut(self, number: Int) -> Cut? {
+  line = try @lines[number]
+  Cut {
+    direction: angle_toward(line.normal.cos, line.normal.sin),
+    length: rounded(line.length(@circle)),
+  }
+}
+
+// Flats that run into each other are shorter than their lines, and each spoils the other's. The
+// limit is half of the 5 degrees of round edge that a good wafer has, to allow for unevenness.
+fn Outline.are_flats_crowded(self) -> Bool {
+  [some(one), some(other)] = @lines else return false
+  apart = one.normal.dot(other.normal).clamp(-1.0, 1.0).acos()
+  apart - one.half_angle(@circle) - other.half_angle(@circle) < 2.5 * degree
+}
+
+// Returns the primary and the secondary, going by their lengths alone.
+fn Flats.identify(self, one: Cut?, other: Cut?) -> (Cut, Secondary?) fails Flaw {
+  var primary: Cut? = none, secondary: Cut? = none
+  for found in [one, other] {
+    cut = found else continue
+    if primary is none and @primary.allows(cut.length) {
+      primary = cut
+    } else if secondary is none and @secondary.allows(cut.length) {
+      secondary = cut
+    } else {
+      fail :bad_edge
+    }
+  }
+
+  long = primary else fail :no_primary_flat
+  short = secondary else return (long, none)
+  from_primary = (short.direction - long.direction).floor_mod(360_000)
+  (long, Secondary { length: short.length, from_primary })
 }

@@ -98,7 +98,7 @@ fn Sums.circle(self, nominal: F64) -> Circle {
 fn Sums.line(self, guess: Line) -> Line {
   (xx, xy, yy) = @scatter()
   across = Direction.of((-2.0 * xy).atan2(yy - xx) / 2.0)
-  side = 1.0.copysign(across.cos * guess.normal.cos + across.sin * guess.normal.sin)
+  side = 1.0.copysign(across.dot(guess.normal))
   normal = Direction { cos: side * across.cos, sin: side * across.sin }
   Line { normal, distance: (@x * normal.cos + @y * normal.sin) / @count }
 }
@@ -161,6 +161,13 @@ fn Line.length(self, circle: Circle) -> F64 {
   2.0 * max(0.0, circle.radius() * circle.radius() - from_center * from_center).sqrt()
 }
 
+// Half of the angle that this flat takes out of the circle, in radians.
+fn Line.half_angle(self, circle: Circle) -> F64 {
+  (@length(circle) / 2.0).atan2(@distance - circle.along(@normal))
+}
+
+inline fn Direction.dot(self, other: Direction) -> F64 { @cos * other.cos + @sin * other.sin }
+
 // Fits a line to the deepest cut in the chosen sectors, if there's one that could be a flat.
 fn find_line(spots: Spots, chosen: Chosen, circle: Circle, shape: Shape) -> Line? {
   // A sound edge is within the roundness, and an allowed flat is more than twice as deep.
@@ -214,9 +221,8 @@ fn clear_of(lines: Lines, profile: Profile, shape: Shape) -> Chosen {
 // Whether every ray of the sector runs further than this before it meets the line.
 inline fn Line.is_beyond(self, furthest: F64, sector: Int) -> Bool {
   to = sector_middles[sector]
-  cos = to.cos * @normal.cos + to.sin * @normal.sin
   sin = to.sin * @normal.cos - to.cos * @normal.sin
-  furthest * (cos + sin.abs() * (degree / 2.0)) < @distance
+  furthest * (to.dot(@normal) + sin.abs() * (degree / 2.0)) < @distance
 }
 
 // Whether the edge keeps within the roundness of the outline, all the way around.
@@ -268,6 +274,6 @@ inline fn Circle.reach(self, to: Direction) -> F64 {
 }
 
 inline fn Line.reach(self, to: Direction) -> F64 {
-  cos = to.cos * @normal.cos + to.sin * @normal.sin
+  cos = to.dot(@normal)
   if cos > 0.0 { @distance / cos } else { F64.infinity() }
 }
