@@ -51,8 +51,12 @@ fn fit_with_flats(profile: Profile, shape: Shape, flats: Flats) -> Fit fails Fla
   rough = rough_circle(spots, shape)
   outline = trace_outline(profile, spots, rough, shape)
   if not outline.is_followed(profile, shape) {
-    // Damage can pull the outline's circle past a limit, but hardly moves the rough one.
-    rough.check_limits(shape)
+    // A bad edge has no sure center or size. But a sound one looks bad if it leaves the sensor's
+    // range, and the rest of it then shows why.
+    if profile.sectors.any(sector => sector.lowest == -32_768 or sector.highest == 32_767) {
+      rough.check_limits(shape)
+    }
+
     fail :bad_edge
   }
 

@@ -1,7 +1,7 @@
 import random
 import sim
 import tasks
-import ./disk { Disk, Flat }
+import ./disk { Chip, Disk, Flat }
 import ./profile { Sample }
 
 fn flats_of(primary: (u32, u32), secondary: (u32, u32)) -> Flats {
@@ -161,4 +161,191 @@ test "a notch is a bad edge, with flats or without" {
 test "described as notched, a wafer with flats is refused" {
   disk = cut_with([(0.0, 32_500.0), (90.0, 18_000.0)])
   expect Scan { shape: Shape { radius: 50_000 } }.fit(disk) fails :bad_edge
+}
+
+// The angle from a flat's middle to its end.
+fn half_angle_of(length: F64, radius: F64) -> F64 { (length / 2.0 / radius).asin() / degree }
+
+// Most draws are at one end of the range or the other.
+fn somewhere(edit rng: random.Rng, low: F64, high: F64) -> F64 {
+  rng.choice([low, high, low + (high - low) * rng.float()]) else never
+}
+
+fn length_for(edit rng: random.Rng, allowed: FlatLength, margin: F64) -> F64 {
+  somewhere(edit rng, F64(allowed.shortest()) + margin, F64(allowed.longest()) - margin)
+}
+
+// Any good wafer of this shape, lying anyhow, that's just outside the margins of every limit.
+fn good_disk(edit rng: random.Rng, shape: Shape) -> Disk {
+  described = shape.flats else never
+  tolerance = F64(shape.radius_tolerance) - 5.0
+  radius = F64(shape.radius) + somewhere(edit rng, -tolerance, tolerance)
+  var flats: List<Flat> = [Flat { length: length_for(edit rng, described.primary, 200.0) }]
+  if rng.below(4) > 0 {
+    length = length_for(edit rng, described.secondary, 200.0)
+    nearest = 5.0 + half_angle_of(flats[0].length, radius) + half_angle_of(length, radius)
+    flats.push(Flat { from_notch: somewhere(edit rng, nearest, 360.0 - nearest), length })
+  }
+
+  x = somewhere(edit rng, 0.0, F64(shape.max_offset) - 5.0)
+  disk = Disk { x, notch: 360.0 * rng.float(), notch_depth: 0.0, radius, flats }
+  disk.turned(360.0 * rng.float())
+}
+
+fn any_scan(edit rng: random.Rng, shape: Shape) -> Scan {
+  count = rng.choice([1_440, 7_200, rng.between(1_440, 15_000)]) else never
+  Scan { shape, count: Size(count), seed: rng.below(1 << 32) }
+}
+
+test "any good wafer of a ready-made size is measured within the margins" (
+  size: Standard,
+  seed: u32,
+) {
+  var rng = random.new(seed)
+  disk = good_disk(edit rng, size.shape())
+  expect_measured(any_scan(edit rng, size.shape()).fit(disk), disk)
+}
+
+// Any description that's allowed, for a wafer of 25 to 300 mm that's within the sensor's range.
+// Many have the longest primary, the shortest secondary or the largest offset that they may.
+fn any_shape(edit rng: random.Rng) -> Shape {
+  radius = somewhere(edit rng, 12_500.0, 150_000.0)
+  roundness = somewhere(edit rng, 10.0, radius / 50.0).round()
+  shortest = 4.0 * (roundness * (radius - roundness)).sqrt() + 2.0
+  secondary = somewhere(edit rng, shortest + 250.0, radius - 760.0)
+  primary = somewhere(edit rng, secondary + 505.0, radius - 252.0)
+  Shape {
+    radius: u32(rounded(radius)),
+    roundness: u16(rounded(roundness)),
+    max_offset: u16(rounded(somewhere(edit rng, 1_000.0, min(radius / 5.0 - 1.0, 11_000.0)))),
+    flats: flats_of((u32(rounded(primary)), 250), (u32(rounded(secondary)), 250)),
+  }
+}
+
+test "a smooth wafer is measured as well for any other description" (seed: u32) {
+  var rng = random.new(seed)
+  shape = any_shape(edit rng)
+  disk = good_disk(edit rng, shape)
+  expect_measured(Scan { ..any_scan(edit rng, shape), noise: 0.0 }.fit(disk), disk)
+}
+
+test "flats that run into each other are a bad edge, and nearer ones are never mismeasured" {
+  // The flats meet at 29.3 degrees.
+  apart = F64(each(22..36))
+  disk = cut_with([(0.0, 32_500.0), (each(apart, -apart), 18_000.0)])
+  found = Scan {}.fit(disk) catch :bad_edge {
+    expect apart < 34.3
+    return
+  }
+
+  expect apart > 29.3
+  expect_measured(found, disk)
+}
+
+test "a wafer that's too far off or the wrong size is refused for that" {
+  size = each(Standard.all)
+  (disk, scan) = (size.disk(each<F64?>(none, 90.0)), Scan { shape: size.shape() })
+
+  // At 35 mm, some of the edge is beyond the sensor's range.
+  for x in [5_010.0, -5_500.0, 20_000.0, -35_000.0] {
+    expect scan.fit(Disk { ..disk, x }) fails :too_far_off
+  }
+
+  for growth in [510.0, -510.0, -1_000.0, 25_000.0, 75_000.0] {
+    expect scan.fit(Disk { ..disk, y: 4_900.0, radius: size.radius + growth }) fails :wrong_size
+  }
+}
+
+// Moves the edge out by `height`, over a stretch that's this far counterclockwise from the primary.
+fn raise(edit samples: [Sample], disk: Disk, from_primary: F64, width: F64, height: Sample) {
+  to = Direction.of((disk.notch + from_primary) * degree)
+  count = F64(samples.size)
+  for k, edit sample in samples {
+    (from_axis, distance) = (Direction.of(F64(k) * tau / count), disk.radius + F64(sample))
+    (x, y) = (distance * from_axis.cos - disk.x, distance * from_axis.sin - disk.y)
+    if x * to.cos + y * to.sin > 0.0 and (y * to.cos - x * to.sin).abs() <= width / 2.0 {
+      sample += height
+    }
+  }
+}
+
+test "a chip is a bad edge on the round edge, on either flat and across their ends" {
+  size = each(Standard.all)
+  (long, short) =
+    (half_angle_of(size.primary, size.radius), half_angle_of(size.secondary, size.radius))
+  from_notch = each(200.0, 0.0, -long, long, 90.0, 90.0 - short, 90.0 + short)
+  chipped = Disk { ..size.disk(90.0), chip: Chip { from_notch, depth: 500.0 } }
+  for (x, y) in [(0.0, 0.0), (4_900.0, 0.0), (0.0, 4_900.0), (-3_460.0, -3_460.0)] {
+    expect Scan { shape: size.shape() }.fit(Disk { ..chipped, x, y }) fails :bad_edge
+  }
+}
+
+test "a speck on the middle of the primary is a bad edge" {
+  size = each(Standard.all)
+  scan = Scan { shape: size.shape() }
+  disk = Disk {
+    ..Disk { ..size.disk(90.0), x: each(0.0, 4_900.0) }.turned(each(0.0, 135.0)),
+    notch: 33.0,
+  }
+
+  var samples = scan.samples(disk)
+  raise(edit samples, disk, 0.0, 1_000.0, 500)
+  expect scan.fit_samples(samples) fails :bad_edge
+}
+
+test "a chip or a speck anywhere on a good wafer is a bad edge, and no other flaw" (
+  size: Standard,
+  seed: u32,
+) {
+  var rng = random.new(seed)
+  scan = any_scan(edit rng, size.shape())
+  disk = good_disk(edit rng, size.shape())
+
+  // Half of them are on a flat, or just beyond its end.
+  flat = rng.choice(disk.flats) else never
+  half = half_angle_of(flat.length, disk.radius) + 1.0
+  at = if rng.below(2) == 0 {
+    360.0 * rng.float()
+  } else {
+    flat.from_notch + half * (2.0 * rng.float() - 1.0)
+  }
+
+  (width, depth) = (somewhere(edit rng, 1_000.0, 5_000.0), somewhere(edit rng, 250.0, 5_000.0))
+  for height in [-depth, depth] {
+    var samples = scan.samples(disk)
+    raise(edit samples, disk, at, width, Sample(rounded(height)))
+    expect scan.fit_samples(samples) fails :bad_edge
+  }
+}
+
+test "an oval wafer is centered if it's within the roundness, and is otherwise a bad edge" {
+  disk = Disk { ..Standard.small.disk(90.0), x: 4_900.0, y: 0.0 }
+  (height, axis) = (each(40.0, 300.0), each(0.0, 30.0, 75.0, 140.0))
+  var samples = Scan {}.samples(disk)
+  for k, edit sample in samples {
+    sample += Sample(rounded(height * (2.0 * (F64(k) / 20.0 - axis) * degree).cos()))
+  }
+
+  if height < 100.0 {
+    expect degrees_between(Scan {}.fit_samples(samples).notch, disk.notch) < 0.15
+  } else {
+    expect Scan {}.fit_samples(samples) fails :bad_edge
+  }
+}
+
+test "nonsense from the sensor is refused" (size: Standard, levels: [Sample; 3], seed: u32) {
+  var rng = random.new(seed)
+  scan = Scan { shape: size.shape() }
+  expect scan.fit_samples(List.filled_by(1_440, k => levels[k / 480])) fails _
+  expect scan.fit_samples(List.filled_by(1_440, _ => Sample.wrap(rng.next()))) fails _
+}
+
+test "a sound wafer that's any distance too far off center is refused for that" (
+  size: Standard,
+  seed: u32,
+) {
+  var rng = random.new(seed)
+  (scan, disk) = (any_scan(edit rng, size.shape()), good_disk(edit rng, size.shape()))
+  far = Disk { ..disk, x: somewhere(edit rng, 5_005.0, 40_000.0), y: 0.0 }
+  expect scan.fit(far.turned(360.0 * rng.float())) fails :too_far_off
 }
