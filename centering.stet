@@ -44,7 +44,7 @@ pub data Fit {
 }
 
 // Why a wafer couldn't be centered.
-pub type Flaw = too_far_off | wrong_size | no_notch | bad_edge | no_primary_flat
+pub type Flaw = too_far_off | wrong_size | no_notch | bad_edge | no_primary_flat | wrong_kind
 
 Flaw is Shown {
   fn text(self) -> Text {
@@ -54,6 +54,7 @@ Flaw is Shown {
       :no_notch => "the wafer has no notch"
       :bad_edge => "the wafer's edge is chipped, dirty or out of round"
       :no_primary_flat => "the wafer has no primary flat"
+      :wrong_kind => "the wafer is the wrong kind, or is face down"
     }
   }
 }

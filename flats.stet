@@ -9,8 +9,12 @@ fn FlatLength.shortest(self) -> Int { Int(@nominal) - @tolerance }
 fn FlatLength.longest(self) -> Int { Int(@nominal) + @tolerance }
 fn FlatLength.allows(self, length: Int) -> Bool { @shortest() <= length <= @longest() }
 
+// The kind of wafer that's expected, which only its secondary shows. That's `secondary_at` an angle
+// if it's within 5 degrees of being that far counterclockwise from the primary.
+pub type Kind = anything | no_secondary | secondary_at(Angle)
+
 // A good wafer has one primary, and one secondary or none.
-pub data Flats { primary: FlatLength, secondary: FlatLength }
+pub data Flats { primary: FlatLength, secondary: FlatLength, expected: Kind = :anything }
 
 // Whether a wafer of this radius may be described as having these flats. Length alone has to tell
 // the two apart, and a secondary has to stand out from an uneven edge.
@@ -28,16 +32,16 @@ pub fn Flats.suit(self, radius: u32, roundness: u16) -> Bool {
 }
 
 // The two usual sizes. Their other limits are the defaults.
-pub fn Shape.with_flats_100mm() -> Shape {
+pub fn Shape.with_flats_100mm(expected: Kind = :anything) -> Shape {
   primary = FlatLength { nominal: 32_500, tolerance: 2_500 }
   secondary = FlatLength { nominal: 18_000, tolerance: 2_000 }
-  Shape { radius: 50_000, flats: Flats { primary, secondary } }
+  Shape { radius: 50_000, flats: Flats { primary, secondary, expected } }
 }
 
-pub fn Shape.with_flats_150mm() -> Shape {
+pub fn Shape.with_flats_150mm(expected: Kind = :anything) -> Shape {
   primary = FlatLength { nominal: 57_500, tolerance: 2_500 }
   secondary = FlatLength { nominal: 37_500, tolerance: 2_500 }
-  Shape { radius: 75_000, flats: Flats { primary, secondary } }
+  Shape { radius: 75_000, flats: Flats { primary, secondary, expected } }
 }
 
 // What a wafer was found to have. The primary's direction is its Fit's `notch`.
@@ -64,6 +68,7 @@ fn fit_with_flats(profile: Profile, shape: Shape, flats: Flats) -> Fit fails Fla
   circle.check_limits(shape)
   if outline.are_flats_crowded() { fail :bad_edge }
   (primary, secondary) = flats.identify(outline.cut(0), outline.cut(1))
+  if not flats.expected.allows(secondary) { fail :wrong_kind }
   Fit {
     offset: Offset { x: i32(rounded(circle.x)), y: i32(rounded(circle.y)) },
     notch: primary.direction,
@@ -109,4 +114,13 @@ fn Flats.identify(self, one: Cut?, other: Cut?) -> (Cut, Secondary?) fails Flaw 
   short = secondary else return (long, none)
   from_primary = (short.direction - long.direction).floor_mod(360_000)
   (long, Secondary { length: short.length, from_primary })
+}
+
+fn Kind.allows(self, secondary: Secondary?) -> Bool {
+  match self {
+    :anything => true
+    :no_secondary => secondary is none
+    :secondary_at(wanted) => secondary is some(found)
+      and (found.from_primary - wanted + 5_000).floor_mod(360_000) <= 10_000
+  }
 }

@@ -349,3 +349,46 @@ test "a sound wafer that's any distance too far off center is refused for that" 
   far = Disk { ..disk, x: somewhere(edit rng, 5_005.0, 40_000.0), y: 0.0 }
   expect scan.fit(far.turned(360.0 * rng.float())) fails :too_far_off
 }
+
+fn expecting(kind: Kind) -> Scan { Scan { shape: Shape.with_flats_100mm(kind) } }
+
+test "a secondary has to be within 5 degrees of where it's expected" {
+  scan = expecting(:secondary_at(90_000))
+  good = Standard.small.disk(each(85.1, 86.0, 94.0, 94.9))
+  expect_measured(scan.fit(good), good)
+
+  // At 270 degrees, the wafer is face down.
+  wrong = Standard.small.disk(each<F64?>(84.0, 84.9, 95.1, 96.0, 270.0, none))
+  expect scan.fit(wrong) fails :wrong_kind
+}
+
+test "a secondary is the wrong kind where none is expected" {
+  good = Standard.small.disk(none)
+  expect_measured(expecting(:no_secondary).fit(good), good)
+  expect expecting(:no_secondary).fit(Standard.small.disk(180.0)) fails :wrong_kind
+}
+
+test "only a wafer that's otherwise good is the wrong kind" {
+  scan = expecting(each<Kind>(:no_secondary, :secondary_at(180_000)))
+  expect scan.fit(cut_with([(0.0, 18_000.0)])) fails :no_primary_flat
+  expect scan.fit(cut_with([(0.0, 32_500.0), (90.0, 25_000.0)])) fails :bad_edge
+}
+
+test "the shallowest secondary that's allowed is never taken for none" (seed: u32) {
+  var rng = random.new(seed)
+  shape = any_shape(edit rng)
+  flats = shape.flats else never
+  shortest = Flat {
+    from_notch: 80.0 + 200.0 * rng.float(),
+    length: F64(flats.secondary.shortest()),
+  }
+
+  good = good_disk(edit rng, shape)
+  scan = any_scan(edit rng, Shape { ..shape, flats: Flats { ..flats, expected: :no_secondary } })
+
+  // The disk's margins are for 5 micrometers of noise. At the very limit of its length, its
+  // secondary may be a bad edge.
+  disk = Disk { ..good, flats: [good.flats[0], shortest] }
+  noise = min(5.0, F64(shape.roundness) / 10.0)
+  expect Scan { ..scan, noise }.fit(disk) fails :wrong_kind | :bad_edge
+}
