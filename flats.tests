@@ -392,3 +392,36 @@ test "the shallowest secondary that's allowed is never taken for none" (seed: u3
   noise = min(5.0, F64(shape.roundness) / 10.0)
   expect Scan { ..scan, noise }.fit(disk) fails :wrong_kind | :bad_edge
 }
+
+fn expect_flats_left_out(seed: u32) {
+  var rng = random.new(seed)
+  shape =
+    rng.choice([Standard.small.shape(), Standard.large.shape(), any_shape(edit rng)]) else never
+  scan = Scan { ..any_scan(edit rng, shape), noise: 0.0 }
+  disk = good_disk(edit rng, shape)
+  (cut, whole) = (scan.samples(disk), scan.samples(Disk { ..disk, flats: [] }))
+
+  // Each degree is in or out by up to 0.7 of the roundness, which can hide a flat's end. More than
+  // a millimeter could leave the sensor's range.
+  height = min(0.7 * F64(shape.roundness), 1_000.0)
+  ripples = List.filled_by(360, _ => somewhere(edit rng, -height, height))
+  var profile = Profile.new(cut.size)
+  profile.add(List.filled_by(cut.size, k => {
+    Sample(cut[k] + rounded(ripples[k * 360 / cut.size]))
+  }))
+
+  // These ripples tilt the lines, so about a third of the wafers are refused.
+  spots = spots_of(profile, F64(shape.radius))
+  outline = trace_outline(profile, spots, rough_circle(spots, shape), shape)
+  if not outline.is_followed(profile, shape) { return }
+  chosen = clear_of(outline.lines, profile, shape)
+  for k in 0..cut.size { expect cut[k] == whole[k] or not chosen[k * 360 / cut.size] }
+}
+
+test "no sample of either flat is fitted, however uneven the edge is at their ends" (seed: u32) {
+  expect_flats_left_out(seed)
+}
+
+test "a flat's last sample is left out where ripples tilt its line away from it" {
+  expect_flats_left_out(2_823_794_081)
+}

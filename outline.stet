@@ -206,12 +206,13 @@ fn Line.refitted(self, spots: Spots, circle: Circle) -> Line {
   if sums.count < 2.0 { self } else { sums.line(self) }
 }
 
-// Chooses the sectors whose samples all fall short of the lines by more than the roundness. How
-// deep a sample is plays no part, so a flat's shallow ends can't slip into the fit.
+// Chooses the sectors whose samples all fall short of the lines by more than twice the roundness,
+// since a flat's sample can be off by that once, and so can its line. How deep a sample is plays no
+// part, so a flat's shallow ends can't slip into the fit.
 fn clear_of(lines: Lines, profile: Profile, shape: Shape) -> Chosen {
   var chosen = [false; sector_count]
   for sector in 0..sector_count {
-    furthest = F64(Int(shape.radius) + profile.sectors[sector].highest + shape.roundness)
+    furthest = F64(Int(shape.radius) + profile.sectors[sector].highest + 2 * Int(shape.roundness))
     chosen[sector] = lines.all(line => line?.is_beyond(furthest, sector) else true)
   }
 

@@ -261,7 +261,7 @@ pub fn Driver.place(edit self, slot: Int) fails Refusal | Fault uses Robot {
 }
 
 // Spins the arm's wafer once on the aligner, and takes it back centered on the blade, with its
-// notch in the given direction. A wafer with a Flaw is taken back as it was.
+// notch or its primary flat in the given direction. A wafer with a Flaw is taken back as it was.
 pub fn Driver.center(edit self, notch: Angle) -> Correction fails Refusal | Fault | Flaw
     uses Robot {
   claim (fails Refusal(_)) == ((old self).is_halted() or is_vacant(old @ledger, :arm))
