@@ -63,6 +63,13 @@ pub fn fit(profile: Profile, shape: Shape) -> Fit fails Flaw {
   require profile.is_complete()
 
   claim never allocates
+  claim if succeeds { is_as_described(result, shape) }
+  claim if succeeds {
+    match shape.flats {
+      none => fit_notched(profile, shape) returns found and result == found
+      some(flats) => fit_with_flats(profile, shape, flats) returns found and result == found
+    }
+  }
 
   match shape.flats {
     none => fit_notched(profile, shape)

@@ -27,12 +27,21 @@ data Spot { x: F64, y: F64 }
 type Spots = [[Spot; 2]; sector_count]
 
 fn spots_of(profile: Profile, nominal: F64) -> Spots {
+  claim never panics
+  claim every sector in 0..sector_count {
+    identical(result[sector], spots_in(profile, sector, nominal))
+  }
+
   var spots = [[Spot { x: 0.0, y: 0.0 }; 2]; sector_count]
   for sector in 0..sector_count { spots[sector] = spots_in(profile, sector, nominal) }
   spots
 }
 
 fn spots_in(profile: Profile, sector: Int, nominal: F64) -> [Spot; 2] {
+  proved require 0 <= sector < sector_count
+
+  claim never panics
+
   // Positions are counted in samples.
   start = profile.start_of(sector)
   size = F64(profile.start_of(sector + 1) - start)
@@ -210,6 +219,14 @@ fn Line.refitted(self, spots: Spots, circle: Circle) -> Line {
 // since a flat's sample can be off by that once, and so can its line. How deep a sample is plays no
 // part, so a flat's shallow ends can't slip into the fit.
 fn clear_of(lines: Lines, profile: Profile, shape: Shape) -> Chosen {
+  claim every sector in 0..sector_count {
+    result[sector] == every found in lines {
+      if found is some(line) {
+        stops_short(line, shape, sector, profile.sectors[sector].highest)
+      }
+    }
+  }
+
   var chosen = [false; sector_count]
   for sector in 0..sector_count {
     furthest = F64(Int(shape.radius) + profile.sectors[sector].highest + 2 * Int(shape.roundness))
@@ -277,4 +294,18 @@ inline fn Circle.reach(self, to: Direction) -> F64 {
 inline fn Line.reach(self, to: Direction) -> F64 {
   cos = to.dot(@normal)
   if cos > 0.0 { @distance / cos } else { F64.infinity() }
+}
+
+// Whatever the other sectors hold, the fit is the same to the last bit.
+proof fn only_chosen_are_fitted(a: Spots, b: Spots, chosen: Chosen, nominal: F64) {
+  require every sector in 0..sector_count {
+    if chosen[sector] { identical(a[sector], b[sector]) }
+  }
+
+  claim identical(fit_chosen(a, chosen, nominal), fit_chosen(b, chosen, nominal))
+}
+
+// This sample, and twice the roundness more, would be inside the line anywhere in the sector.
+spec fn stops_short(line: Line, shape: Shape, sector: Int, sample: Int) -> Bool {
+  0 <= sector < 360 and line.is_beyond(F64(shape.radius + sample + 2 * shape.roundness), sector)
 }

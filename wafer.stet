@@ -279,6 +279,7 @@ pub fn Driver.center(edit self, notch: Angle) -> Correction fails Refusal | Faul
 
   claim if succeeds { Robot.run(:spin(@setup.samples_per_turn)) returned :done }
   claim if succeeds { has_notch_at(result, notch) }
+  claim if succeeds { centering.is_as_described(result.fit, @setup.shape) }
   claim if succeeds {
     Robot.run(:turn(result.turn)) returned :done
       and Robot.run(:reach(:aligner, :under, result.shift)) returned :done
