@@ -384,10 +384,12 @@ pub fn Driver.center_all(edit self, notch: Angle) -> Report fails Refusal | Inte
     invariant @ledger.mapped == old @ledger.mapped and @ledger.wafers == old @ledger.wafers
     invariant has_run_smoothly()
 
-    // There's a true placement for each single slot so far.
+    // There's a placement for each single slot so far.
     invariant slots_of(placements) == singles_below(slots, slot)
-    invariant is_true_account(old @ledger, notch, placements)
     invariant Driver.center_in_place.calls.size == placements.size
+
+    // Each says what was done to its own wafer.
+    invariant is_true_account(old @ledger, notch, placements)
 
     if contents is not :single { continue }
     wafer = @ledger.wafer_at(:slot(slot)) else panic("a single slot has a wafer")
