@@ -40,12 +40,13 @@ None.
 - A wafer that's too far off center, is the wrong size, has no notch or has a bad edge goes back uncorrected. So does one that has no primary flat or is the wrong kind. Wafers are notched unless they're described as having flats, and a flat on a notched wafer is a flaw.
 - A wafer whose edge has a ripple that outweighs its notch is refused as a bad edge, even if the ripple is within `roundness`.
 - The notch is one unbroken dip, no wider than `notch_width`. Anything else that's deeper than `roundness` is a bad edge, beside the notch as elsewhere. The driver may overlook less than half a degree, either of sound edge between two dips or of extra width.
-- A description with flats isn't allowed unless every secondary is shorter than every primary, the longest primary is no longer than the radius, and the shortest secondary is more than twice as deep as `roundness`, on a wafer of the nominal radius. The notch's width and depth play no part in it.
+- A description with flats isn't allowed unless every secondary is shorter than every primary, the longest primary is no longer than the radius, and the shortest secondary is more than twice as deep as `roundness`, on a wafer of the nominal radius. The notch's width and depth play no part in it. It gives a secondary's length even if none is expected.
 - A good wafer with flats has one primary, and one secondary or none. They're told apart by their lengths alone, straight from end to end. A flat's direction is that of the perpendicular to it from the wafer's center, and the secondary's angle is counterclockwise from the primary.
 - On the ready-made sizes, with 1,440 samples or more and 5 µm of noise, the center is found to 5 µm, the primary's direction to 0.03 degrees, the secondary's angle to 0.1 degrees and the lengths to 0.2 mm, at any allowed offset. A wafer within those margins of a limit may go either way.
 - A sound wafer that's round, or has only a secondary, has no primary flat. One that's good, except that its secondary isn't as expected, is the wrong kind. A secondary is where it's expected if it's within 5 degrees, either way around.
-- Anything else on a wafer with flats is a bad edge: a flat of neither length, two primaries, two secondaries, a notch, or a chip or speck. `roundness` holds along a flat as on the round edge. Two flats with under 5 degrees of round edge between them may be a bad edge too.
-- Where several flaws apply, any of them may be named.
+- Anything else on a wafer with flats is a bad edge: a flat of neither length, two primaries, two secondaries, a notch, or a chip or speck. `roundness` holds along a flat as on the round edge. It's measured from the fitted circle and lines. Two flats with under 2.5 degrees of round edge between them are a bad edge too, and two with 5 or more never are for that reason.
+- Where several flaws apply, any of them may be named. A wafer with flats whose edge is damaged is a bad edge, even if it's also too far off or the wrong size, unless that edge left the sensor's range.
+- A flat that's deep enough to leave the sensor's range of 32.7 mm can't be measured, so its wafer is refused.
 - A turn needs at least 1,440 samples, and a 450 mm wafer needs more for its notch to be seen every time.
 - `recover` refuses if anything else in the cassette has changed, even for the better. Start a new driver then, which numbers the wafers afresh.
 - The driver sets no time limits. The port's provider does, or the caller's deadline.

@@ -425,3 +425,42 @@ test "no sample of either flat is fitted, however uneven the edge is at their en
 test "a flat's last sample is left out where ripples tilt its line away from it" {
   expect_flats_left_out(2_823_794_081)
 }
+
+// These hold the limits that README.md gives.
+
+test "a flat goes unseen if it's within the roundness, and is a bad edge a little beyond" (
+  size: Standard,
+  seed: u32,
+) {
+  var rng = random.new(seed)
+  (scan, good) = (any_scan(edit rng, size.shape()), good_disk(edit rng, size.shape()))
+  from_notch = 40.0 + 280.0 * rng.float()
+  (unseen, seen) = if size is :small { (5_000.0, 6_800.0) } else { (6_000.0, 8_300.0) }
+  faint = Disk { ..good, flats: [good.flats[0], Flat { from_notch, length: unseen }] }
+  expect scan.fit(faint).flats is some(found) and found.secondary is none
+  longer = Disk { ..good, flats: [good.flats[0], Flat { from_notch, length: seen }] }
+  expect scan.fit(longer) fails :bad_edge
+}
+
+test "a chip or a speck of one sample is a bad edge, if it's large enough" (
+  size: Standard,
+  seed: u32,
+) {
+  var rng = random.new(seed)
+  (scan, disk) = (any_scan(edit rng, size.shape()), good_disk(edit rng, size.shape()))
+  var samples = scan.samples(disk)
+
+  // They're hardest to see where a flat is steepest, which is near its ends.
+  whole = scan.samples(Disk { ..disk, flats: [] })
+  near_ends = List.filled_by(samples.size, k => k).filter(k => 0 < whole[k] - samples[k] < 1_200)
+  at = rng.choice(near_ends) else never
+  samples[at] += each<Sample>(-260, 850)
+  expect scan.fit_samples(samples) fails :bad_edge
+}
+
+test "a wide, shallow chip that passes for part of a flat turns it by under half a degree" {
+  disk = cut_with([(0.0, 32_500.0)])
+  var samples = Scan {}.samples(disk)
+  raise(edit samples, disk, 9.5, 17_000.0, -150)
+  expect 0.35 < degrees_between(Scan {}.fit_samples(samples).notch, disk.notch) < 0.5
+}
