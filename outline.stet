@@ -8,8 +8,6 @@
 
 part of centering
 
-import arrays
-
 data Outline { circle: Circle, lines: Lines }
 type Lines = [Line?; 2]
 
@@ -50,11 +48,14 @@ fn spots_in(profile: Profile, sector: Int, nominal: F64) -> [Spot; 2] {
   totals = profile.sectors[sector]
   mean = F64(totals.sum) / size
   rise = (F64(totals.moment) / size - mean * middle) / spread
-  arrays.map([-1.0, 1.0], side => {
-    to = ray(profile, sector, F64(start) + middle + side * spread)
-    distance = nominal + mean + side * rise
-    Spot { x: distance * to.cos, y: distance * to.sin }
-  })
+  [
+    ray(profile, sector, F64(start) + middle - spread).spot_at(nominal + mean - rise),
+    ray(profile, sector, F64(start) + middle + spread).spot_at(nominal + mean + rise),
+  ]
+}
+
+inline fn Direction.spot_at(self, distance: F64) -> Spot {
+  Spot { x: distance * @cos, y: distance * @sin }
 }
 
 // The direction of one of a sector's samples. It's within half a degree of the sector's middle, so
@@ -154,7 +155,11 @@ fn rough_circle(spots: Spots, shape: Shape) -> Circle {
   // Those three spots may be off by the roundness, and so may any other. The second round drops
   // more of the flats' ends.
   for slack in [2.0 * F64(shape.roundness), F64(shape.roundness)] {
-    chosen = arrays.map(spots, pair => pair.all(spot => best.depth_of(spot).abs() <= slack))
+    var chosen = [false; sector_count]
+    for sector, pair in spots {
+      chosen[sector] = pair.all(spot => best.depth_of(spot).abs() <= slack)
+    }
+
     best = fit_chosen(spots, chosen, nominal)
   }
 
