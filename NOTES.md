@@ -1,7 +1,7 @@
 # Notes
 
 ## Open questions
-None.
+- What should happen when a reject slot isn't empty? The ticket sends the second flawed wafer to the second slot on the list, and so on, but that slot may be occupied or blocked, or be listed twice. Rules 1 and 2 outrank that, so the slot is passed over, and the wafer goes to the first one on the list that is empty. Refusing the batch would be safe too, but would stop batches that never need that slot.
 
 ## Rules that must always hold
 1. The arm never enters a doubled or slanted slot, or any other that the beam couldn't show to be safe.
@@ -16,11 +16,17 @@ None.
 10. A wafer with a chip half a degree clear of its notch is never reported as centered.
 11. A flat never pulls a wafer off center: no sample from either flat, out to its shallow ends, goes into the centering fit.
 12. A wafer with flats that's reported as centered is centered, is of the expected kind, and has its primary, never its secondary, where it was asked for, after one spin and one pass over the samples. Damage that's too small to be a bad edge can turn it, by as much as README.md gives.
+13. Each placement says where its wafer really ended up, and the record agrees, even if a fault cut the batch short.
+14. A batch spins no wafer twice, even one that it has moved to a slot further up.
 
 ## Other rules
 - Nobody reaches into a mapped cassette. After any work by hand, the program has to map it again.
 - A lost wafer halts the robot, since it could be lying in the arm's way, until a person says where it is.
-- A centered wafer goes back to its cassette.
+- In a batch, a centered wafer goes back to its own slot, and one that won't seal stays in its own. Neither uses up a reject slot.
+- A flawed wafer goes from the aligner to the first of the batch's reject slots that's empty at that moment, or back to its own slot if none is. Its own slot is empty by then, and so is one that an earlier flawed wafer has left.
+- Each batch starts from the beginning of its list. It doesn't know what an earlier batch set aside, and spins those wafers like any others.
+- A batch with a reject slot that the cassette doesn't have is refused as no such slot, before anything moves. As with `pick`, a halt is named before that, and a full arm after it.
+- A report's slot map is the cassette as the batch found it.
 - Vacuum is the only sensor on the blade and the chuck. A warped wafer never seals, so a person has to see that both are bare before `start` or `recover`.
 - A tall stack that's off its seat counts as one slant, which can cast the very same shadow. So a stack of three that sits 0.6 mm low is recorded as one wafer in the slot below, and three slots are `slanted`.
 - A shadow between one wafer and two counts as the nearer. With the defaults, that's two from 1,163 µm.
@@ -37,7 +43,7 @@ None.
 - A wafer that won't seal in its slot is set down again and stays certain. One that won't seal at the aligner counts as a loss of vacuum.
 - An uncertain wafer's location is the last one that was confirmed.
 - A spin with too few or too many samples is a fault, since the chuck's angle is then in doubt.
-- A wafer that's too far off center, is the wrong size, has no notch or has a bad edge goes back uncorrected. So does one that has no primary flat or is the wrong kind. Wafers are notched unless they're described as having flats, and a flat on a notched wafer is a flaw.
+- A wafer that's too far off center, is the wrong size, has no notch or has a bad edge is flawed, and is neither turned nor shifted. So is one that has no primary flat or is the wrong kind. Wafers are notched unless they're described as having flats, and a flat on a notched wafer is a flaw.
 - A wafer whose edge has a ripple that outweighs its notch is refused as a bad edge, even if the ripple is within `roundness`.
 - The notch is one unbroken dip, no wider than `notch_width`. Anything else that's deeper than `roundness` is a bad edge, beside the notch as elsewhere. The driver may overlook less than half a degree, either of sound edge between two dips or of extra width.
 - A description with flats isn't allowed unless every secondary is shorter than every primary, the longest primary is no longer than the radius, and the shortest secondary is more than twice as deep as `roundness`, on a wafer of the nominal radius. The notch's width and depth play no part in it. It gives a secondary's length even if none is expected.
