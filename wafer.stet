@@ -51,12 +51,21 @@ Refusal is Shown {
   }
 }
 
-// A wafer that wasn't centered is back in its slot as it was.
+// A wafer that wasn't centered has been neither turned nor shifted.
 pub type Outcome = centered(Correction) | flawed(Flaw) | no_grip
 
-pub data Placement { wafer: Size, slot: Size, outcome: Outcome }
+pub data Placement {
+  wafer: Size,
+  slot: Size,  // where the wafer came from
+  outcome: Outcome,
+  moved_to: Size? = none,  // where it was set aside, unless it ended up in its own slot
+}
 
-// There's a placement for each slot that's single, from the bottom up.
+// Where the wafer ended up.
+pub fn Placement.final_slot(self) -> Size { @moved_to else @slot }
+
+// The slots are as the batch found them. There's a placement for each one that's single, from the
+// bottom up.
 pub data Report { slots: List<Slot>, placements: List<Placement> }
 
 // A fault cut `center_all` short, after it had finished these placements.
@@ -352,11 +361,21 @@ inline fn take_from_aligner(edit ledger: Ledger, number: Size, shift: Offset) {
   ledger.record(number, at_rest(:arm))
 }
 
-// Centers each wafer that's alone and flat in its slot, and puts it back there.
-pub fn Driver.center_all(edit self, notch: Angle) -> Report fails Refusal | Interrupted uses Robot {
+// Centers each wafer that's alone and flat in its slot, and puts it back there. A flawed one goes
+// to the first of the reject slots that's empty, if any is.
+pub fn Driver.center_all(edit self, notch: Angle, reject_slots: [Int] = []) -> Report
+    fails Refusal | Interrupted uses Robot {
   claim never uses Robot except [Driver.pick, Driver.center, Driver.place]
-  claim (fails Refusal(_)) == ((old self).is_halted() or not is_vacant(old @ledger, :arm))
-  claim if fails Interrupted(_) { @is_halted() } else { @ledger.wafers == old @ledger.wafers }
+  claim (fails Refusal(_))
+    == ((old self).is_halted()
+      or not has_slots(old @ledger, reject_slots)
+      or not is_vacant(old @ledger, :arm))
+  claim if fails Interrupted(_) {
+    @is_halted()
+  } else if fails or reject_slots.is_empty() {
+    @ledger.wafers == old @ledger.wafers
+  }
+
   claim if succeeds { result.slots == (old @ledger).slots() }
   claim if succeeds {
     slots_of(result.placements) == singles_below(result.slots, result.slots.size)
@@ -370,47 +389,56 @@ pub fn Driver.center_all(edit self, notch: Angle) -> Report fails Refusal | Inte
   // Each placement says what was done to its own slot's wafer, and none that was finished is lost.
   claim if succeeds { is_true_account(old @ledger, notch, result.placements) }
   claim if fails Interrupted(stopped) { is_true_account(old @ledger, notch, stopped.placements) }
-  claim if succeeds { Driver.center_in_place.calls.size == result.placements.size }
+  claim if succeeds { Driver.center_from.calls.size == result.placements.size }
   claim if fails Interrupted(stopped) {
-    Driver.center_in_place.calls.size == stopped.placements.size + 1
+    Driver.center_from.calls.size == stopped.placements.size + 1
   }
 
   if @is_halted() { fail Refusal.halted }
+  if reject_slots.any(slot => not @has_slot(slot)) { fail Refusal.no_such_slot }
   if @ledger.wafer_at(:arm) is not none { fail Refusal.arm_full }
 
+  // Going by this map, and not the live record, keeps the batch from coming back to a wafer that it
+  // has moved further up.
   slots = @ledger.slots()
   var placements = List<Placement>()
   for slot, contents in slots {
-    invariant @ledger.mapped == old @ledger.mapped and @ledger.wafers == old @ledger.wafers
+    invariant @ledger.mapped == old @ledger.mapped
+    invariant if reject_slots.is_empty() { @ledger.wafers == old @ledger.wafers }
     invariant has_run_smoothly()
 
     // There's a placement for each single slot so far.
     invariant slots_of(placements) == singles_below(slots, slot)
-    invariant Driver.center_in_place.calls.size == placements.size
+    invariant Driver.center_from.calls.size == placements.size
 
     // Each says what was done to its own wafer.
     invariant is_true_account(old @ledger, notch, placements)
 
     if contents is not :single { continue }
-    wafer = @ledger.wafer_at(:slot(slot)) else panic("a single slot has a wafer")
-    outcome = @center_in_place(slot, notch) catch Fault(fault) {
+    placement = @center_from(slot, notch, reject_slots) catch Fault(fault) {
       proof singles_below_come_first(slots, slot)
       fail Interrupted { fault, placements }
     }
 
-    placements.push(Placement { wafer, slot, outcome })
+    placements.push(placement)
   }
 
   Report { slots, placements }
 }
 
-fn Driver.center_in_place(edit self, slot: Size, notch: Angle) -> Outcome {
+fn Driver.center_from(edit self, slot: Size, notch: Angle, reject_slots: [Int]) -> Placement {
   proved require not @is_halted() and is_vacant(@ledger, :arm)
   proved require slot < @ledger.slot_count() and @ledger.slot(slot) is :single
+  proved require has_slots(@ledger, reject_slots)
 
   claim never fails Refusal(_)
   claim @setup == old @setup and @ledger.mapped == old @ledger.mapped
-  claim if fails { @is_halted() } else { @ledger.wafers == old @ledger.wafers }
+  claim if fails {
+    @is_halted()
+  } else if reject_slots.is_empty() {
+    @ledger.wafers == old @ledger.wafers
+  }
+
   claim if succeeds { has_run_smoothly() }
 
   // The outcome is that of this slot's wafer, which goes to the aligner once if it seals.
@@ -418,17 +446,25 @@ fn Driver.center_in_place(edit self, slot: Size, notch: Angle) -> Outcome {
   claim before Driver.center(_, wanted) { wanted == notch }
   claim Driver.center.calls.size <= 1
   claim if succeeds {
-    match result {
+    match result.outcome {
       :centered(correction) => Driver.center returned correction and has_notch_at(correction, notch)
       :flawed(flaw) => any Driver.center(_, _) failed Flaw(found) { found == flaw }
       :no_grip => Driver.pick failed Refusal.no_grip and Driver.center never called
     }
   }
 
-  _ = @pick(slot) catch Refusal.no_grip { return :no_grip }
+  wafer = @ledger.wafer_at(:slot(slot)) else panic("a single slot has a wafer")
+  _ = @pick(slot) catch Refusal.no_grip { return Placement { wafer, slot, outcome: :no_grip } }
   outcome = Outcome.centered(@center(notch)) catch Flaw(flaw) { Outcome.flawed(flaw) }
-  @place(slot)
-  outcome
+  to = if outcome is :flawed(_) { first_empty(@ledger, reject_slots) else slot } else { slot }
+  @place(to)
+  Placement { wafer, slot, outcome, moved_to: if to == slot { none } else { to } }
+}
+
+// A slot that has taken a flawed wafer is no longer empty, so this works its way along the list. It
+// also passes over one that's blocked, or that was occupied to begin with.
+fn first_empty(ledger: Ledger, slots: [Int]) -> Size? {
+  Size(try slots.first_where(slot => ledger.slot(slot) is :empty))
 }
 
 // What a person did with the uncertain wafer.
@@ -481,8 +517,10 @@ pub fn Driver.recover(edit self, found: Found) fails Refusal | Fault | BadSweep 
   @ledger = expected
 }
 
+fn Driver.has_slot(self, slot: Int) -> Bool { 0 <= slot < @ledger.slot_count() }
+
 fn Driver.usable_slot(self, slot: Int) -> Size {
-  if not 0 <= slot < @ledger.slot_count() { fail Refusal.no_such_slot }
+  if not @has_slot(slot) { fail Refusal.no_such_slot }
   if @ledger.mapped[slot].is_blocked() { fail Refusal.slot_blocked }
   slot
 }
@@ -492,6 +530,10 @@ fn at_rest(location: Location) -> Wafer { Wafer { location } }
 
 spec fn is_vacant(ledger: Ledger, location: Location) -> Bool {
   every wafer in ledger.wafers { wafer.location != location }
+}
+
+spec fn has_slots(ledger: Ledger, slots: [Int]) -> Bool {
+  every slot in slots { 0 <= slot < ledger.slot_count() }
 }
 
 // The wafer that was at `from` is now uncertain, and no other wafer's entry has changed.
@@ -550,8 +592,8 @@ spec fn is_true_account(ledger: Ledger, notch: Angle, placements: [Placement]) -
   every placement in placements {
     ledger.wafers.get(placement.wafer) == Wafer { location: :slot(placement.slot) }
       and (if placement.outcome is :centered(correction) { has_notch_at(correction, notch) })
-      and any Driver.center_in_place(_, slot, wanted) returned outcome {
-        slot == placement.slot and wanted == notch and outcome == placement.outcome
+      and any Driver.center_from(_, slot, wanted, _) returned made {
+        slot == placement.slot and wanted == notch and made == placement
       }
   }
 }

@@ -83,6 +83,24 @@ test "a wafer of the wrong kind goes back as it was, and the batch goes on"
   expect Robot.wafers[0] == wrong and is_aligned(Robot.wafers[1].disk)
 }
 
+test "flawed wafers with flats are set aside, and aren't spun again" with Robot = loaded([]) {
+  disks = [small(270.0), small(90.0), Disk { ..small(none), flats: [] }]
+  Robot.wafers = List.filled_by(3, slot => Wafer { place: :slot(slot), disk: disks[slot] })
+  var driver = Driver.start(Setup { layout, shape: Shape.with_flats_100mm(:secondary_at(90_000)) })
+  placements = driver.center_all(90_000, [4, 5]).placements
+  expect placements.map(one => (one.wafer, one.outcome, one.slot, one.final_slot())) is [
+    (0, :flawed(:wrong_kind), 0, 4),
+    (1, :centered(_), 1, 1),
+    (2, :flawed(:no_primary_flat), 2, 5),
+  ]
+
+  expect Robot.run.calls.count(call => call.args.command is :spin(_)) == 3
+  expect driver.ledger.wafers == [4, 1, 5].map(slot => ledger.Wafer { location: :slot(Size(slot)) })
+  expect Robot.wafers[0] == Wafer { place: :slot(4), disk: disks[0] }
+  expect Robot.wafers[1].place == :slot(1) and is_aligned(Robot.wafers[1].disk)
+  expect Robot.wafers[2] == Wafer { place: :slot(5), disk: disks[2] }
+}
+
 fn mixed() -> Simulator {
   loaded([
     (0, small(90.0)),
