@@ -2,7 +2,7 @@
 // wafers really are. The simulator itself panics at any move that would break a wafer.
 
 import random
-import wafer { Driver, Fault, Interrupted, Setup }
+import wafer { Driver, Fault, Interrupted, Refusal, Setup }
 import ../cassette { Layout, Slot }
 import ../disk { Disk }
 import ../ledger { Location }
@@ -73,6 +73,21 @@ fn expect_true_record(driver: Driver, simulator: Simulator) {
   }
 }
 
+// Runs a batch, which a fault may cut short, and checks what it says of each wafer that it
+// finished.
+fn run_batch(edit driver: Driver, edit simulator: Simulator, reject_slots: [Int]) {
+  before = copy simulator.wafers
+  placements = with Robot = edit simulator {
+    driver.center_all(0, reject_slots).placements catch Interrupted(stopped) { stopped.placements }
+  }
+
+  for one in placements {
+    expect before[one.wafer].place == :slot(one.slot)
+    expect simulator.wafers[one.wafer].place == :slot(one.final_slot())
+    expect driver.ledger.wafers[one.wafer] == ledger.Wafer { location: :slot(one.final_slot()) }
+  }
+}
+
 // A person finds the uncertain wafer, and puts it in a free slot unless it has fallen.
 fn put_right(edit driver: Driver, edit simulator: Simulator) {
   number = driver.ledger.uncertain_wafer() else return
@@ -103,30 +118,38 @@ fn put_right(edit driver: Driver, edit simulator: Simulator) {
 const batch: [Load; 6] = [:good(-300), :pair(250), :flawed, :warped, :slant, :nothing]
 const calls_in_batch = 73
 
-test "the batch below takes as many calls as are tried" {
-  var simulator = simulator_with(batch)
+// The same without the slant, which leaves room to set the flawed wafer aside.
+const batch_with_room: [Load; 6] = [:good(-300), :pair(250), :flawed, :warped, :nothing, :nothing]
+
+test "the batches below take as many calls as are tried" {
+  (loads, reject_slots) = each<([Load; 6], List<Int>)>((batch, []), (batch_with_room, [5]))
+  var simulator = simulator_with(loads)
   var driver = with Robot = edit simulator { Driver.start(setup) }
   calls_before = simulator.call_count
-  _ = with Robot = edit simulator { driver.center_all(0) }
+  run_batch(edit driver, edit simulator, reject_slots)
   expect simulator.call_count - calls_before == calls_in_batch
 }
 
-test "any trouble at any call of a batch leaves a true record, and can be put right" {
-  set_time_limit(120s)
-  var simulator = simulator_with(batch)
+fn expect_recovery(loads: [Load], reject_slots: [Int], trouble: Trouble, call: Size) {
+  var simulator = simulator_with(loads)
   var driver = with Robot = edit simulator { Driver.start(setup) }
-  trouble = each(Trouble.all)
-  simulator.cause(trouble, each(0..calls_in_batch))
-
-  with Robot = edit simulator {
-    _ = driver.center_all(0) catch Interrupted(_) {}
-  }
-
+  simulator.cause(trouble, call)
+  run_batch(edit driver, edit simulator, reject_slots)
   expect_true_record(driver, simulator)
   if trouble is :stall | :lost_reply { expect driver.is_halted() }
 
   put_right(edit driver, edit simulator)
   expect_true_record(driver, simulator)
+}
+
+test "any trouble at any call of a batch leaves a true record, and can be put right" {
+  set_time_limit(120s)
+  expect_recovery(batch, [], each(Trouble.all), each(0..calls_in_batch))
+}
+
+test "the same goes for a batch that sets a wafer aside" {
+  set_time_limit(120s)
+  expect_recovery(batch_with_room, [5], each(Trouble.all), each(0..calls_in_batch))
 }
 
 type SlotNumber = Int where -1 <= it <= 6
@@ -137,6 +160,7 @@ type Step =
   | center
   | place(SlotNumber)
   | center_all
+  | set_aside(SlotNumber, SlotNumber)
   | cause(Trouble, Delay)
   | help
 
@@ -160,9 +184,11 @@ test "whatever is asked and whatever goes wrong, the record is true" (
       :place(slot) => with Robot = edit simulator {
         driver.place(slot) catch _ {}
       }
-      :center_all => with Robot = edit simulator {
-        _ = driver.center_all(0) catch _ {}
-      }
+      :center_all => run_batch(edit driver, edit simulator, []) catch Refusal(_) {}
+      :set_aside(first, second) => run_batch(edit driver, edit simulator, [
+        first,
+        second,
+      ]) catch Refusal(_) {}
       :cause(trouble, delay) => simulator.cause(trouble, delay)
       :help => put_right(edit driver, edit simulator)
     }
@@ -185,23 +211,46 @@ fn plain_slot(loads: [Load], slot: Int) -> Slot {
 
 fn load_at(loads: [Load], slot: Int) -> Load { loads.get(slot) else :nothing }
 
-fn expect_batch(loads: [Load], seed: Int) {
+// Where each slot's wafer should end up.
+fn plain_ends(loads: [Load], reject_slots: [Int]) -> List<Size> {
+  var ends = List.filled_by(6, slot => Size(slot))
+  var is_free = List.filled_by(6, slot => plain_slot(loads, slot) is :empty)
+  for slot, load in loads {
+    if load is not :flawed or plain_slot(loads, slot) is not :single { continue }
+    is_free[slot] = true
+    ends[slot] = reject_slots.filter(listed => is_free[listed]).first() else slot
+    is_free[ends[slot]] = false
+  }
+
+  ends
+}
+
+fn expect_batch(loads: [Load], seed: Int, reject_slots: [Int] = []) {
   var simulator = simulator_with(loads, seed)
   before = copy simulator.wafers
   var driver = with Robot = edit simulator { Driver.start(setup) }
   expect_true_record(driver, simulator)
-  report = with Robot = edit simulator { driver.center_all(123_456) }
+  report = with Robot = edit simulator {
+    made = driver.center_all(123_456, reject_slots)
+    expect Robot.run.calls.count(call => call.args.command is :spin(_))
+      == made.placements.count(one => one.outcome is not :no_grip)
+    made
+  }
+
   expect_true_record(driver, simulator)
   expect report.slots == List.filled_by(6, slot => plain_slot(loads, slot))
+  expect report.placements.size == report.slots.count(slot => slot is :single)
 
+  ends = plain_ends(loads, reject_slots)
   for number, was in before {
     now = simulator.wafers[number]
     placement = report.placements.first_where(one => one.wafer == number)
     if was.place is :slot(slot) and plain_slot(loads, slot) is :single {
-      expect placement?.slot == slot
+      expect placement?.slot == slot and placement?.final_slot() == ends[slot]
       outcome = placement?.outcome
       match loads[slot] {
-        :flawed => expect outcome == :flawed(:no_notch) and now == was
+        :flawed => expect outcome == :flawed(:no_notch)
+          and now == Wafer { ..was, place: :slot(ends[slot]) }
         :warped => expect outcome == :no_grip and now == was
         else => {
           expect outcome is some(:centered(_)) and now.place == was.place
@@ -216,6 +265,26 @@ fn expect_batch(loads: [Load], seed: Int) {
 
 test "with no trouble, every wafer that can be centered is" (loads: [Load; 5], seed: u16) {
   expect_batch(loads, seed)
+}
+
+type RejectSlot = Int where 0 <= it < 6
+
+test "with no trouble, each flawed wafer is set aside if there's room" (
+  loads: [Load; 5],
+  reject_slots: List<RejectSlot>,
+  seed: u16,
+) {
+  expect_batch(loads, seed, reject_slots.map(slot => Int(slot)))
+}
+
+// Drawn loads seldom have several flawed wafers in reach of an empty slot.
+test "every list of three reject slots is safe for three flawed wafers" {
+  set_time_limit(120s)
+  expect_batch([:flawed, :nothing, :flawed, :good(0), :flawed], 0, [
+    each(0..6),
+    each(0..6),
+    each(0..6),
+  ])
 }
 
 test "a high or low wafer blocks just the slots that it's in the way of" {
