@@ -228,6 +228,7 @@ pub fn Driver.place(edit self, slot: Int) fails Refusal | Fault uses Robot {
     and (old @ledger).slot(slot) is :empty
 
   claim (fails Refusal(_)) == not may_place
+  claim only_moved_from(old @ledger, @ledger, :arm)
   claim before Robot.run(command) {
     if command is :reach(station, level, _) {
       may_place
@@ -370,6 +371,9 @@ pub fn Driver.center_all(edit self, notch: Angle, reject_slots: [Int] = []) -> R
     == ((old self).is_halted()
       or not has_slots(old @ledger, reject_slots)
       or not is_vacant(old @ledger, :arm))
+  claim (fails Refusal.no_such_slot)
+    == (not (old self).is_halted() and not has_slots(old @ledger, reject_slots))
+  claim if fails Refusal(_) { Robot.run never called }
   claim if fails Interrupted(_) {
     @is_halted()
   } else if fails or reject_slots.is_empty() {
@@ -394,6 +398,32 @@ pub fn Driver.center_all(edit self, notch: Angle, reject_slots: [Int] = []) -> R
     Driver.center_from.calls.size == stopped.placements.size + 1
   }
 
+  // The record has each finished wafer where its placement says, and the batch moves no other.
+  claim if succeeds { is_recorded(@ledger, result.placements) }
+  claim if fails Interrupted(stopped) { is_recorded(@ledger, stopped.placements) }
+  claim if succeeds {
+    every number, wafer in @ledger.wafers {
+      wafer == (old @ledger).wafers[number] or result.placements.any(one => one.wafer == number)
+    }
+  }
+
+  // No wafer is taken up twice, wherever it has been moved to.
+  claim before Driver.center_from(driver, slot, _, _) {
+    every Driver.center_from(_, _, _, _) returned earlier {
+      driver.ledger.wafers.get(earlier.wafer)?.location != :slot(slot)
+    }
+  }
+
+  // Each wafer is offered the whole list. If its slots are all free, they're filled one by one.
+  claim before Driver.center_from(_, _, _, offered) { offered == reject_slots }
+  claim if succeeds and are_free(old @ledger, reject_slots) {
+    is_in_order(result.placements, reject_slots)
+  }
+
+  claim if fails Interrupted(stopped) and are_free(old @ledger, reject_slots) {
+    is_in_order(stopped.placements, reject_slots)
+  }
+
   if @is_halted() { fail Refusal.halted }
   if reject_slots.any(slot => not @has_slot(slot)) { fail Refusal.no_such_slot }
   if @ledger.wafer_at(:arm) is not none { fail Refusal.arm_full }
@@ -413,6 +443,24 @@ pub fn Driver.center_all(edit self, notch: Angle, reject_slots: [Int] = []) -> R
 
     // Each says what was done to its own wafer.
     invariant is_true_account(old @ledger, notch, placements)
+    invariant is_recorded(@ledger, placements)
+
+    // The wafers that are still to come are where they began, and so are those that are left out.
+    invariant @ledger.wafers.size == (old @ledger).wafers.size and @setup == old @setup
+    invariant not @is_halted() and is_vacant(@ledger, :arm)
+    invariant every one in placements { one.slot < slot }
+    invariant every number, wafer in @ledger.wafers {
+      wafer == (old @ledger).wafers[number] or placements.any(one => one.wafer == number)
+    }
+
+    invariant every Driver.center_from(_, _, _, _) returned made { placements.has(made) }
+
+    // As many of the reject slots are filled as there have been flawed wafers.
+    invariant if are_free(old @ledger, reject_slots) {
+      is_in_order(placements, reject_slots) and every n, listed in reject_slots {
+        is_vacant(@ledger, :slot(listed)) == (n >= flawed(placements).size)
+      }
+    }
 
     if contents is not :single { continue }
     placement = @center_from(slot, notch, reject_slots) catch Fault(fault) {
@@ -433,13 +481,24 @@ fn Driver.center_from(edit self, slot: Size, notch: Angle, reject_slots: [Int]) 
 
   claim never fails Refusal(_)
   claim @setup == old @setup and @ledger.mapped == old @ledger.mapped
-  claim if fails {
-    @is_halted()
-  } else if reject_slots.is_empty() {
-    @ledger.wafers == old @ledger.wafers
+  claim if fails { @is_halted() }
+  claim if succeeds { has_run_smoothly() }
+
+  // Only this slot's wafer is moved, and it's placed and recorded where the placement says.
+  claim only_moved_from(old @ledger, @ledger, :slot(slot))
+  claim if succeeds {
+    result.slot == slot
+      and (old @ledger).wafer_at(:slot(slot)) == result.wafer
+      and @ledger.wafers[result.wafer] == Wafer { location: :slot(result.final_slot()) }
+      and (result.outcome is :no_grip or Driver.place(_, result.final_slot()) returned _)
   }
 
-  claim if succeeds { has_run_smoothly() }
+  claim if succeeds { result.moved_to != slot }
+  claim if succeeds and result.outcome is :flawed(_) {
+    is_first_choice(old @ledger, slot, reject_slots, result.final_slot())
+  } else if succeeds {
+    result.final_slot() == slot
+  }
 
   // The outcome is that of this slot's wafer, which goes to the aligner once if it seals.
   claim before Driver.pick(_, from) { from == slot }
@@ -455,8 +514,20 @@ fn Driver.center_from(edit self, slot: Size, notch: Angle, reject_slots: [Int]) 
 
   wafer = @ledger.wafer_at(:slot(slot)) else panic("a single slot has a wafer")
   _ = @pick(slot) catch Refusal.no_grip { return Placement { wafer, slot, outcome: :no_grip } }
+  prove @ledger.wafer_at(:arm) == wafer and only_changed(old @ledger.wafers, @ledger.wafers, wafer)
   outcome = Outcome.centered(@center(notch)) catch Flaw(flaw) { Outcome.flawed(flaw) }
+  prove @ledger.wafer_at(:arm) == wafer and only_changed(old @ledger.wafers, @ledger.wafers, wafer)
+  prove every listed in reject_slots {
+    (@ledger.slot(listed) is :empty) == has_room(old @ledger, slot, listed)
+  }
+
   to = if outcome is :flawed(_) { first_empty(@ledger, reject_slots) else slot } else { slot }
+  prove if outcome is :flawed(_) { is_first_choice(old @ledger, slot, reject_slots, to) }
+  prove not @is_halted() and has_room(old @ledger, slot, to) and @ledger.slot(to) is :empty
+  prove every number, was in old @ledger.wafers {
+    was.location == :slot(slot) or (@ledger.wafers[number] == was and was.location is not :arm)
+  }
+
   @place(to)
   Placement { wafer, slot, outcome, moved_to: if to == slot { none } else { to } }
 }
@@ -464,6 +535,8 @@ fn Driver.center_from(edit self, slot: Size, notch: Angle, reject_slots: [Int]) 
 // A slot that has taken a flawed wafer is no longer empty, so this works its way along the list. It
 // also passes over one that's blocked, or that was occupied to begin with.
 fn first_empty(ledger: Ledger, slots: [Int]) -> Size? {
+  proved require has_slots(ledger, slots)
+
   Size(try slots.first_where(slot => ledger.slot(slot) is :empty))
 }
 
@@ -536,6 +609,12 @@ spec fn has_slots(ledger: Ledger, slots: [Int]) -> Bool {
   every slot in slots { 0 <= slot < ledger.slot_count() }
 }
 
+// Each wafer that was anywhere else has the entry that it had.
+spec fn only_moved_from(before: Ledger, after: Ledger, from: Location) -> Bool {
+  after.wafers.size == before.wafers.size
+    and every number, was in before.wafers { was.location == from or after.wafers[number] == was }
+}
+
 // The wafer that was at `from` is now uncertain, and no other wafer's entry has changed.
 spec fn is_marked(before: Ledger, after: Ledger, from: Location, last_seen: Location) -> Bool {
   before.wafer_at(from) is some(number)
@@ -596,6 +675,40 @@ spec fn is_true_account(ledger: Ledger, notch: Angle, placements: [Placement]) -
         slot == placement.slot and wanted == notch and made == placement
       }
   }
+}
+
+spec fn is_recorded(ledger: Ledger, placements: [Placement]) -> Bool {
+  every one in placements {
+    ledger.wafers.get(one.wafer) == Wafer { location: :slot(one.final_slot()) }
+  }
+}
+
+// The slot can take a wafer that has been picked from `own`.
+spec fn has_room(ledger: Ledger, own: Int, slot: Int) -> Bool {
+  0 <= slot < ledger.slot_count() and (slot == own or ledger.slot(slot) is :empty)
+}
+
+// The wafer went to the first of the slots that has room, or back to its own if none has.
+spec fn is_first_choice(ledger: Ledger, own: Int, slots: [Int], chosen: Int) -> Bool {
+  chosen == (slots.first_where(slot => has_room(ledger, own, slot)) else own)
+}
+
+// The slots are all empty, and none is listed twice.
+spec fn are_free(ledger: Ledger, slots: [Int]) -> Bool {
+  every n, slot in slots {
+    0 <= slot < ledger.slot_count()
+      and ledger.slot(slot) is :empty
+      and every earlier in 0..n { slots[earlier] != slot }
+  }
+}
+
+spec fn flawed(placements: [Placement]) -> [Placement] {
+  placements.filter(one => one.outcome is :flawed(_))
+}
+
+// The nth flawed wafer is in the nth reject slot, or back in its own once the list is used up.
+spec fn is_in_order(placements: [Placement], reject_slots: [Int]) -> Bool {
+  every n, one in flawed(placements) { one.final_slot() == (reject_slots.get(n) else one.slot) }
 }
 
 spec fn has_run_smoothly() -> Bool {
