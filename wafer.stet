@@ -408,6 +408,7 @@ pub fn Driver.center_all(edit self, notch: Angle, reject_slots: [Int] = []) -> R
   }
 
   // No wafer is taken up twice, wherever it has been moved to.
+  claim never uses Robot except [Driver.center_from]
   claim before Driver.center_from(driver, slot, _, _) {
     every Driver.center_from(_, _, _, _) returned earlier {
       driver.ledger.wafers.get(earlier.wafer)?.location != :slot(slot)
@@ -516,6 +517,8 @@ fn Driver.center_from(edit self, slot: Size, notch: Angle, reject_slots: [Int]) 
   _ = @pick(slot) catch Refusal.no_grip { return Placement { wafer, slot, outcome: :no_grip } }
   prove @ledger.wafer_at(:arm) == wafer and only_changed(old @ledger.wafers, @ledger.wafers, wafer)
   outcome = Outcome.centered(@center(notch)) catch Flaw(flaw) { Outcome.flawed(flaw) }
+
+  // Only this wafer has left the cassette, so its slot is the only one that has become empty.
   prove @ledger.wafer_at(:arm) == wafer and only_changed(old @ledger.wafers, @ledger.wafers, wafer)
   prove every listed in reject_slots {
     (@ledger.slot(listed) is :empty) == has_room(old @ledger, slot, listed)
