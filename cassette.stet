@@ -524,6 +524,16 @@ spec fn could_cast(layout: Layout, wafer: Slant, shadow: Shadow) -> Bool {
       >= layout.beam_span * (wafer.upper - wafer.lower)
 }
 
+// The wafer is of an allowed thickness, and the shadow covers the part of it that the beam crosses.
+// Other wafers may have made the shadow longer, at either end. Heights are scaled here too.
+spec fn takes_in(layout: Layout, shadow: Shadow, wafer: Slant) -> Bool {
+  middle = 100 * (wafer.lower + wafer.upper)
+  seen = layout.beam_span * (wafer.upper - wafer.lower)
+  (wafer.thickness - layout.thickness).abs() <= layout.thickness_tolerance
+    and 200 * shadow.bottom <= middle - seen
+    and 200 * (shadow.top - wafer.thickness) >= middle + seen
+}
+
 // No seat of the cassette is nearer to a side at this height. On a tie, that's true of both slots.
 spec fn holds(layout: Layout, slot: Int, side: Int) -> Bool {
   0 <= slot < layout.slot_count and every other in 0..layout.slot_count {
@@ -592,9 +602,46 @@ pub proof fn no_slant_is_entered(
   }
 }
 
+// The same goes for a slant that other wafers hold up off its seats, and whose shadow runs into
+// theirs. If it climbs a whole pitch, its sides can be anywhere in their slots. A gentler one's can
+// be up to half a pitch above the lowest that their seats may be.
+pub proof fn no_slant_is_entered_whatever_it_rests_on(
+  layout: Layout,
+  shadows: [Shadow],
+  shadow: Shadow,
+  wafer: Slant,
+  lowest: Int,
+  highest: Int,
+) {
+  require 4 * (layout.seat_tolerance + layout.thickness) <= layout.pitch
+  require 20 * layout.thickness_tolerance < layout.pitch
+  require 0 <= lowest < highest < layout.slot_count
+  require shadows.has(shadow) and takes_in(layout, shadow, wafer)
+  require every rise in [
+    wafer.lower - seat_of(layout, lowest),
+    wafer.upper - seat_of(layout, highest),
+  ] {
+    if wafer.upper - wafer.lower >= layout.pitch {
+      2 * rise.abs() <= layout.pitch
+    } else {
+      0 <= 2 * (rise + layout.seat_tolerance) <= layout.pitch
+    }
+  }
+
+  claim every slot in lowest..=highest {
+    if layout.read_slot(shadows, slot) returns reading { reading.slot.is_blocked() }
+  }
+
+  prove every slot in lowest..=highest {
+    intrudes(layout, shadow, slot) and not lies_flat(layout, shadow, slot)
+  } by {
+    sides_are_spanned(layout, shadow, wafer, slot)
+  }
+}
+
 // A wafer that's thicker than the thinnest, or less steep than the shadow allows, reaches less far.
 proof fn sides_are_spanned(layout: Layout, shadow: Shadow, wafer: Slant, slot: Int) {
-  require could_cast(layout, wafer, shadow)
+  require takes_in(layout, shadow, wafer)
 
   claim if 2 * wafer.lower - layout.pitch
       <= 2 * seat_of(layout, slot)

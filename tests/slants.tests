@@ -1,8 +1,9 @@
 // Maps cassettes in which a slanted wafer lies on another wafer, so that their shadows may run
 // together. A simulated slant always rests on its seats, so the heights are given here.
 
+import random
 import wafer { Driver, Placement, Refusal, Setup }
-import ../cassette { Height, Layout, Slot, Sweep }
+import ../cassette { BeamSpan, Height, Layout, Slot, Sweep }
 import ../disk { Disk }
 import ../robot { Robot }
 import ../simulator { Simulator, Wafer }
@@ -63,4 +64,79 @@ test "with the default beam, a seated pair or three wafers of 775 block only the
   expect_map(standard, [54_500, 56_350], [:empty, :doubled])
   expect_map(standard, [54_000, 56_325], [:empty, :doubled])
   expect_map(small, [48_760, 50_010], [:empty, :doubled])
+}
+
+// A wafer as it really lies. Each pair is for its left side and its right.
+data Lying { slots: [Int; 2], undersides: [Int; 2], thickness: Int }
+
+// Most draws are at one end of the range or the other.
+fn within(edit rng: random.Rng, tolerance: Int) -> Int {
+  rng.choice([-tolerance, tolerance, rng.between(-tolerance, tolerance)]) else never
+}
+
+// Loads wafers from the bottom up, flat or slanting either way. Each side comes down on its seat,
+// or on the wafer before if that's higher.
+fn any_load(edit rng: random.Rng, layout: Layout) -> List<Lying> {
+  seats = List.filled_by(
+    layout.slot_count,
+    slot => layout.seat(slot) + within(edit rng, layout.seat_tolerance),
+  )
+  var load = List<Lying>(), slots = [1, 1], tops = [Int.min_value(); 2]
+  for _ in 0..rng.between(2, 6) {
+    thickness = layout.thickness + within(edit rng, layout.thickness_tolerance)
+    var undersides = [0, 0]
+    for side in 0..2 {
+      slots[side] += rng.choice([0, 0, 0, 1, 2, rng.below(5)]) else never
+      undersides[side] = max(tops[side], seats.get(slots[side]) else return load)
+      tops[side] = undersides[side] + thickness
+    }
+
+    // Nothing fits in a slot that's already full.
+    if [0, 1].any(side => tops[side] > layout.seat(slots[side] + 1) - layout.seat_tolerance) {
+      break
+    }
+
+    load.push(Lying { slots, undersides, thickness })
+  }
+
+  load
+}
+
+// The beam crosses the middle of each wafer, and sees shadows that touch as one.
+fn sweep_of(layout: Layout, load: [Lying]) -> Sweep {
+  var edges = List<Height>()
+  for Lying { undersides: [left, right], thickness, .. } in load {
+    unseen = (left - right).abs() * (100 - layout.beam_span) / 200
+    (bottom, top) = (min(left, right) + unseen, max(left, right) - unseen + thickness)
+    if edges.last() is some(last) and bottom <= last {
+      edges[edges.size - 1] = Height(top)
+    } else {
+      edges.extend([Height(bottom), Height(top)])
+    }
+  }
+
+  Sweep { edges }
+}
+
+fn expect_slants_blocked(layout: Layout, load: [Lying]) {
+  shadows = layout.shadows(sweep_of(layout, load))
+  for Lying { slots: [left, right], .. } in load {
+    if left == right { continue }
+    for slot in min(left, right)..=max(left, right) {
+      expect layout.read_slot(shadows, slot).slot.is_blocked()
+    }
+  }
+}
+
+test "however wafers lie on each other, each slant blocks every slot from one side to the other" (
+  beam_span: BeamSpan,
+  seed: u32,
+) {
+  var rng = random.new(seed)
+  for cassette in [standard, Layout { pitch: 6_350, thickness: 725 }, small] {
+    for span in [10, 20, beam_span] {
+      layout = Layout { ..cassette, slot_count: 12, beam_span: span }
+      for _ in 0..50 { expect_slants_blocked(layout, any_load(edit rng, layout)) }
+    }
+  }
 }
