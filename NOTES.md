@@ -12,7 +12,7 @@
 6. A wafer that's reported as centered is centered, with its notch where it was asked for, after one spin and one pass over the samples. The one limit is the sensor's: damage that can't be told from one unbroken dip, no wider than `notch_width`, can turn the notch or pass for one, by as much as README.md gives.
 7. A wafer of an allowed thickness that lies flat is recorded once, in the slot that it's in, whether it sits high or low.
 8. A slot with one wafer of an allowed thickness in it is never called doubled. A pair of such wafers that lies flat always is, unless a slant is in the way too.
-9. The arm never enters a slot that holds either side of a slanted wafer, or that lies between them.
+9. The arm never enters a slot that holds either side of a slanted wafer, or that lies between them, whatever that wafer rests on. README.md names the tolerances that are too loose for the beam to tell.
 10. A wafer with a chip half a degree clear of its notch is never reported as centered.
 11. A flat never pulls a wafer off center: no sample from either flat, out to its shallow ends, goes into the centering fit.
 12. A wafer with flats that's reported as centered is centered, is of the expected kind, and has its primary, never its secondary, where it was asked for, after one spin and one pass over the samples. Damage that's too small to be a bad edge can turn it, by as much as README.md gives.
@@ -36,7 +36,7 @@
 - The beam crosses the middle of a wafer, over `beam_span` percent of its width, and sees that share of a slanted wafer's rise. That's a whole number from 10 to 100, and 20 by default.
 - A slant blocks every slot from the one that holds its lower side to the one that holds its upper side, for a wafer of any allowed thickness, and any other that its shadow is in the way of. A side is in the slot whose seat is nearest to its underside, or the outer one on a tie. It's recorded once, in the lowest slot that it blocks.
 - A shadow that's thicker than any pair could be a wafer that slants over three slots, and is in the way of all three, if its middle is within `seat_tolerance` of a seated wafer's. If it doesn't rest on that seat, less than a quarter of the pitch is near enough. So a stack of three that sits 0.3 mm low also blocks the slot below it.
-- With a narrow beam, what's recorded as a pair or a stack could be a wafer that rests on seats two or more slots apart. If its shadow is thick enough for that, and centered where that wafer's could be, it blocks the slots that a slant would, as `unclear`. The default layout has no such case.
+- A shadow is *thick* if it's thicker than any one allowed wafer, and at least the thinnest allowed thickness plus the beam's share of the pitch. Wherever it lies, it blocks every slot from the lower side to the upper side of the thinnest wafer that could cast it. A slot that only this rule blocks is `unclear`, and the rule plays no part in how wafers are recorded.
 - Any other wafer or stack is recorded in the slot of the cassette whose seat is nearest to the underside of its shadow, or the lower slot on a tie.
 - A stack is recorded as the number of wafers that's nearest to its thickness, among the numbers that `thickness_tolerance` allows if there are any, and the greater on a tie. So a speck has no entry.
 - A sweep is refused whole if the beam is broken at either end, or its heights don't rise or are out of range.

@@ -117,18 +117,17 @@ inline fn Layout.is_in_the_way(self, shadow: Shadow, slot: Int) -> Bool {
   (shadow.top > @floor(slot) and shadow.bottom < @ceiling(slot))
     or @may_slant_through(shadow, slot - 1)
     or @may_slant_through(shadow, slot + 1)
-    or (@is_between_sides(shadow, slot) and (@is_slanted(shadow) or @may_hide_a_slant(shadow)))
+    or (@is_between_sides(shadow, slot) and (@is_thick(shadow) or @is_slanted(shadow)))
 }
 
-// With a narrow beam, a wafer that rests on seats two or more slots apart can pass for a pair or a
-// stack on the seat at its middle. It's recorded as that, but the arm has to stay clear of both.
-fn Layout.may_hide_a_slant(self, shadow: Shadow) -> Bool {
+// A shadow this thick could hide a wafer that climbs a whole pitch. That wafer may rest on another,
+// so where the shadow lies proves nothing. If it passes for a pair or a stack, it's recorded as
+// that, but the arm has to stay clear of both.
+fn Layout.is_thick(self, shadow: Shadow) -> Bool {
   claim result == could_be_steep(self, shadow)
 
-  least_rise = 2 * (@pitch - @seat_tolerance)
-  100 * (shadow.size() - @thinnest()) >= @beam_span * least_rise
-    and @distance_to_a_seat(@underside_at_middle(shadow))
-      <= @seat_tolerance + @thickness_tolerance.ceil_div(2)
+  shadow.size() > @thickness + @thickness_tolerance
+    and 100 * (shadow.size() - @thinnest()) >= @beam_span * @pitch
 }
 
 // If one wafer cast the shadow, this slot could hold a side of it, or lie between its sides. The
@@ -310,16 +309,13 @@ spec fn intrudes(layout: Layout, shadow: Shadow, slot: Int) -> Bool {
       and (is_slant(layout, shadow) or could_be_steep(layout, shadow)))
 }
 
-// The shadow is thick enough for a wafer that climbs two slots, and is centered where such a wafer
-// could be, if both of its sides were within tolerance of their seats.
+// The shadow is thicker than any one wafer, and has room for the thinnest with the beam's share of
+// the pitch.
 spec fn could_be_steep(layout: Layout, shadow: Shadow) -> Bool {
   size = shadow.top - shadow.bottom
-  100 * (size - layout.thickness + layout.thickness_tolerance)
-      >= layout.beam_span * 2 * (layout.pitch - layout.seat_tolerance)
-    and any slot: Int {
-      (shadow.bottom + (size - layout.thickness) / 2 - seat_of(layout, slot)).abs()
-        <= layout.seat_tolerance + (layout.thickness_tolerance + 1) / 2
-    }
+  size - layout.thickness > layout.thickness_tolerance
+    and 100 * size
+      >= 100 * (layout.thickness - layout.thickness_tolerance) + layout.beam_span * layout.pitch
 }
 
 // The sides of the thinnest wafer that could cast the shadow come within half a pitch of this
@@ -542,6 +538,7 @@ spec fn holds(layout: Layout, slot: Int, side: Int) -> Bool {
 }
 
 // Whichever wafer cast a slant's shadow, each slot from one of its sides to the other is slanted.
+// Any other thick shadow blocks those slots too.
 pub proof fn slant_blocks_from_side_to_side(
   layout: Layout,
   shadows: [Shadow],
@@ -550,12 +547,15 @@ pub proof fn slant_blocks_from_side_to_side(
   lowest: Int,
   highest: Int,
 ) {
-  require shadows.has(shadow) and is_swept(layout, shadow) and is_slant(layout, shadow)
+  require shadows.has(shadow) and is_swept(layout, shadow)
+  require is_slant(layout, shadow) or could_be_steep(layout, shadow)
   require could_cast(layout, wafer, shadow)
   require holds(layout, lowest, wafer.lower) and holds(layout, highest, wafer.upper)
 
   claim every slot in lowest..=highest {
-    if layout.read_slot(shadows, slot) returns reading { reading.slot is :slanted }
+    if layout.read_slot(shadows, slot) returns reading {
+      if is_slant(layout, shadow) { reading.slot is :slanted } else { reading.slot.is_blocked() }
+    }
   }
 
   prove every slot in lowest..=highest { intrudes(layout, shadow, slot) } by {

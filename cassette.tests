@@ -279,13 +279,26 @@ test "a slant that a narrow beam takes for a stack or a pair still blocks the sl
   // A wafer of 925 has its sides at 10,500 and 30,500. A stack of four could cast the same shadow.
   expect slots([19_500, 22_425], 10) == [:unclear, :doubled, :unclear, :empty]
   expect counts([19_500, 22_425], 10) == [0, 4, 0, 0]
-  expect slots([19_500, 22_425], 20) == [:empty, :doubled, :unclear, :empty]
+
+  // It's thick for a beam of 20% too, and a wider one shows that it can't reach the slot below.
+  expect slots([19_500, 22_425], 20) == [:unclear, :doubled, :unclear, :empty]
+  expect slots([19_500, 22_425], 21) == [:empty, :doubled, :unclear, :empty]
 
   // A wafer of 575 has its sides at 44,500 and 56,200. So could a pair.
   close = Layout { pitch: 6_350, thickness: 725, beam_span: 10 }
   shadows = [Shadow { bottom: 49_765, top: 51_510 }]
   expect List.filled_by(4, slot => close.read_slot(shadows, slot).slot)
     == [:unclear, :doubled, :unclear, :empty]
+}
+
+test "one allowed wafer's shadow is never thick, however loose the tolerance" {
+  // The thinnest wafer and the beam's share of the pitch come to 1,001.
+  loose = Layout { pitch: 4_760, thickness_tolerance: 250, beam_span: 10 }
+  (top, own, above) =
+    each<(Height, Slot, Slot)>((45_025, :single, :empty), (45_026, :unclear, :unclear))
+  shadows = [Shadow { bottom: 44_000, top }]
+  expect loose.read_slot(shadows, 0) == Reading { slot: own, wafer_count: 1 }
+  expect loose.read_slot(shadows, 1) == Reading { slot: above, wafer_count: 0 }
 }
 
 test "a slant over three slots only passes for a pair in a close cassette, with a narrow beam" {
