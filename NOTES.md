@@ -1,7 +1,7 @@
 # Notes
 
 ## Open questions
-- What should happen when a reject slot isn't empty? The ticket sends the second flawed wafer to the second slot on the list, and so on, but that slot may be occupied or blocked, or be listed twice. Rules 1 and 2 outrank that, so the slot is passed over, and the wafer goes to the first one on the list that is empty. Refusing the batch would be safe too, but would stop batches that never need that slot.
+None.
 
 ## Rules that must always hold
 1. The arm never enters a doubled or slanted slot, or any other that the beam couldn't show to be safe.
@@ -23,14 +23,14 @@
 - Nobody reaches into a mapped cassette. After any work by hand, the program has to map it again.
 - A lost wafer halts the robot, since it could be lying in the arm's way, until a person says where it is.
 - In a batch, a centered wafer goes back to its own slot, and one that won't seal stays in its own. Neither uses up a reject slot.
-- A flawed wafer goes from the aligner to the first of the batch's reject slots that's empty at that moment, or back to its own slot if none is. Its own slot is empty by then, and so is one that an earlier flawed wafer has left.
+- A flawed wafer goes from the aligner to the first of the batch's reject slots that's empty at that moment, or back to its own slot if none is. One that's occupied, blocked or already filled is passed over. The wafer's own slot is empty by then, and so is one that an earlier flawed wafer has left.
 - Each batch starts from the beginning of its list. It doesn't know what an earlier batch set aside, and spins those wafers like any others.
 - A batch with a reject slot that the cassette doesn't have is refused as no such slot, before anything moves. As with `pick`, a halt is named before that, and a full arm after it.
 - A report's slot map is the cassette as the batch found it.
 - Vacuum is the only sensor on the blade and the chuck. A warped wafer never seals, so a person has to see that both are bare before `start` or `recover`.
 - A tall stack that's off its seat counts as one slant, which can cast the very same shadow. So a stack of three that sits 0.6 mm low is recorded as one wafer in the slot below, and three slots are `slanted`.
 - A shadow between one wafer and two counts as the nearer. With the defaults, that's two from 1,163 µm.
-- A slot is `unclear`, and blocked, if its shadow is neither a flat wafer, a stack nor a slant, or if anything is in the gap above or below it. So a stack of three blocks the slot above it too.
+- A slot is `unclear`, and blocked, if its shadow is neither a flat wafer, a stack nor a slant, or if anything is in the gap above or below it. In the default cassette, three wafers of 775 µm on their seat stay just clear of the slot above, and block it if they sit more than 25 µm high.
 - A slot is only `doubled` if two or more wafers are recorded in it. One that's blocked only by a neighbor's flat wafer or stack is `unclear`.
 - One wafer or a pair that's within its seat's tolerance is never a slant. A taller stack is, once its middle is a quarter of the pitch above where one wafer's would be, which takes at least six wafers in the default cassette.
 - The beam crosses the middle of a wafer, over `beam_span` percent of its width, and sees that share of a slanted wafer's rise. That's a whole number from 10 to 100, and 20 by default.

@@ -35,7 +35,10 @@ test "two wafers in a slot are doubled, even if light gets between them" {
   expect counts(edges) == [0, 2, 0, 0]
 }
 
-test "a stack that's taller than a pair is in the way of the slot above" {
+test "a stack that's taller than a pair is in the way of the slot above, if it sits high" {
+  expect slots([20_025, 22_350]) == [:empty, :doubled, :empty, :empty]
+  expect slots([20_026, 22_351]) == [:empty, :doubled, :unclear, :empty]
+
   edges: List<Height> = [20_100, 22_425, 30_000, 30_775]
   expect slots(edges) == [:empty, :doubled, :unclear, :empty]
   expect counts(edges) == [0, 3, 1, 0]
