@@ -1,5 +1,5 @@
 import random
-import ./disk { Chip, Disk }
+import ./disk { Chip, Disk, Flat }
 import ./profile { Sample }
 
 fn samples_of(disk: Disk, count: Size = 7_200, nominal: F64 = 150_000.0) -> List<Sample> {
@@ -349,6 +349,99 @@ test "a sound wafer is found through 10 micrometers of noise, at any size and sa
   expect offset_error(found, disk) < 3.0 and notch_error(found, disk) < 0.2
 }
 
+// Where a disk's edge is in each sample's direction, even if that's beyond the sensor's range.
+fn Trial.edge_of(self, disk: Disk) -> List<F64> {
+  List.filled_by(@count, k => disk.edge_distance(F64(k) * 360.0 / F64(@count)) - @disk.radius)
+}
+
+// The sensor reads to 32,767 either way, and this leaves room for noise.
+fn is_in_range(edge: [F64]) -> Bool { edge.all(reading => reading.abs() < 32_730.0) }
+
+// Returns the flaw that's named for an edge that's read with 5 micrometers of noise.
+fn Trial.flaw_of(self, edge: [F64], edit rng: random.Rng) -> Flaw? {
+  var samples = List<Sample>()
+  for reading in edge {
+    samples.push(Sample((reading + 5.0 * rng.normal()).round().to_int_clamped(-32_768, 32_767)))
+  }
+
+  _ = fit_of(samples, Shape { radius: u32(rounded(@disk.radius)) }) catch Flaw(flaw) { return flaw }
+  none
+}
+
+// The trial's wafer, 10 micrometers or more to either side of each limit. Half of them are good.
+fn Trial.any_wafer(self, edit rng: random.Rng, farthest: F64) -> Disk {
+  var x = drawn(edit rng, 0.0, 4_990.0), growth = drawn(edit rng, 0.0, 490.0)
+  var notch_depth = drawn(edit rng, 1_100.0, 1_700.0)
+  if rng.below(5) == 0 { x = drawn(edit rng, 5_010.0, farthest) }
+  if rng.below(5) == 0 { growth = drawn(edit rng, 510.0, farthest / 2.0) }
+  if rng.below(5) == 0 { notch_depth = rng.choice([0.0, 400.0]) else never }
+  radius = @disk.radius + if rng.below(2) == 0 { growth } else { -growth }
+  Disk { x, notch: @disk.notch, notch_depth, radius }.turned(360.0 * rng.float())
+}
+
+// The flaws that a wafer has besides any damage, in the order that they're looked for.
+fn Trial.flaws_of(self, disk: Disk) -> List<Flaw> {
+  var flaws = List<Flaw>()
+  if disk.x.hypot(disk.y) > 5_000.0 { flaws.push(:too_far_off) }
+  if (disk.radius - @disk.radius).abs() > 500.0 { flaws.push(:wrong_size) }
+  if disk.notch_depth < 500.0 { flaws.push(:no_notch) }
+  flaws
+}
+
+test "a sound wafer is given the flaw that it has, even far off center" (seed: u32) {
+  var rng = random.new(seed)
+  trial = random_trial(edit rng)
+  disk = trial.any_wafer(edit rng, 0.6 * min(trial.disk.radius, 75_000.0))
+  var edge = trial.edge_of(disk)
+
+  // An oval has no pull on the center. Any more would be beyond the roundness, with the noise.
+  (height, axis) = (drawn(edit rng, 0.0, 60.0), tau * rng.float())
+  for k, edit reading in edge {
+    reading += height * (2.0 * F64(k) * tau / F64(edge.size) + axis).cos()
+  }
+
+  if is_in_range(edge) {
+    expect trial.flaw_of(edge, edit rng) == trial.flaws_of(disk).first()
+  } else {
+    expect trial.flaw_of(edge, edit rng) is some(:too_far_off | :wrong_size)
+  }
+}
+
+// Adds a chip, a speck or a flat, which the samples can't miss. Half of them are near the notch.
+fn Trial.damage(self, edit edge: [F64], disk: Disk, edit rng: random.Rng) {
+  reach = rng.choice([180.0, @degrees_of(7_000.0)]) else never
+  from_notch = reach * (2.0 * rng.float() - 1.0)
+  width = drawn(edit rng, 1_500.0, rng.choice([5_000.0, 0.8 * disk.radius]) else never)
+  depth = drawn(edit rng, 300.0, rng.choice([1_500.0, 15_000.0]) else never)
+  (whole, chip) = (Disk { ..disk, notch_depth: 0.0 }, Chip { from_notch, width, depth })
+  flat = Flat { from_notch, length: drawn(edit rng, 0.25, 1.0) * disk.radius }
+
+  kind = rng.below(3)
+  rim = @edge_of(whole)
+  cut = @edge_of(if kind == 0 { Disk { ..whole, flats: [flat] } } else { Disk { ..whole, chip } })
+  for k, edit reading in edge {
+    if cut[k] >= rim[k] { continue }
+
+    // A speck stands out just where the chip would be missing.
+    reading = if kind == 1 { rim[k] + depth } else { min(reading, cut[k]) }
+  }
+}
+
+test "a damaged wafer is only given a flaw that it has" (seed: u32) {
+  var rng = random.new(seed)
+  trial = random_trial(edit rng)
+  for _ in 0..4 {
+    disk = trial.any_wafer(edit rng, 10_000.0)
+    var edge = trial.edge_of(disk)
+    for _ in 0..rng.between(1, 3) { trial.damage(edit edge, disk, edit rng) }
+    if not is_in_range(edge) { continue }
+
+    // A chip can pass for the notch or a part of it, so there may be no flaw.
+    flaw = trial.flaw_of(edge, edit rng) else continue
+    expect flaw is :bad_edge or trial.flaws_of(disk).has(flaw)
+  }
+}
+
 // These hold the limits that README.md gives.
 
 test "a chip that passes for part of a standard notch turns it by under 0.8 degrees" (seed: u32) {
@@ -360,7 +453,7 @@ test "a chip that passes for part of a standard notch turns it by under 0.8 degr
   }
 
   disk = Disk { ..random_disk(edit rng), chip }
-  found = fit_of(samples_of(disk)) catch :bad_edge | :too_far_off { return }
+  found = fit_of(samples_of(disk)) catch :bad_edge { return }
   expect notch_error(found, disk) < 0.8 and offset_error(found, disk) < 1.0
 }
 
