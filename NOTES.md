@@ -18,6 +18,7 @@ None.
 12. A wafer with flats that's reported as centered is centered, is of the expected kind, and has its primary, never its secondary, where it was asked for, after one spin and one pass over the samples. Damage that's too small to be a bad edge can turn it, by as much as README.md gives.
 13. Each placement says where its wafer really ended up, and the record agrees, even if a fault cut the batch short.
 14. A batch spins no wafer twice, even one that it has moved to a slot further up.
+15. A damaged notched wafer whose edge stays in the sensor's range is only given a flaw that it has. README.md says what damage the sensor can't tell from a sound edge.
 
 ## Other rules
 - Nobody reaches into a mapped cassette. After any work by hand, the program has to map it again.
@@ -43,7 +44,7 @@ None.
 - A wafer that won't seal in its slot is set down again and stays certain. One that won't seal at the aligner counts as a loss of vacuum.
 - An uncertain wafer's location is the last one that was confirmed.
 - A spin with too few or too many samples is a fault, since the chuck's angle is then in doubt.
-- A wafer that's too far off center, is the wrong size, has no notch or has a bad edge is flawed, and is neither turned nor shifted. So is one that has no primary flat or is the wrong kind. Wafers are notched unless they're described as having flats, and a flat on a notched wafer is a flaw.
+- A wafer that's too far off center, is the wrong size, has no notch or has a bad edge is flawed, and is neither turned nor shifted. So is one that has no primary flat or is the wrong kind. Wafers are notched unless they're described as having flats. Where notches are expected, a chip, a speck or a flat makes a bad edge.
 - A wafer whose edge has a ripple that outweighs its notch is refused as a bad edge, even if the ripple is within `roundness`.
 - The notch is one unbroken dip, no wider than `notch_width`. Anything else that's deeper than `roundness` is a bad edge, beside the notch as elsewhere. The driver may overlook less than half a degree, either of sound edge between two dips or of extra width.
 - A description with flats isn't allowed unless every secondary is shorter than every primary, the longest primary is no longer than the radius, and the shortest secondary is more than twice as deep as `roundness`, on a wafer of the nominal radius. The notch's width and depth play no part in it. It gives a secondary's length even if none is expected.
@@ -51,7 +52,7 @@ None.
 - On the ready-made sizes, with 1,440 samples or more and 5 µm of noise, the center is found to 5 µm, the primary's direction to 0.03 degrees, the secondary's angle to 0.1 degrees and the lengths to 0.2 mm, at any allowed offset. A wafer within those margins of a limit may go either way.
 - A sound wafer that's round, or has only a secondary, has no primary flat. One that's good, except that its secondary isn't as expected, is the wrong kind. A secondary is where it's expected if it's within 5 degrees, either way around.
 - Anything else on a wafer with flats is a bad edge: a flat of neither length, two primaries, two secondaries, a notch, or a chip or speck. `roundness` holds along a flat as on the round edge. It's measured from the fitted circle and lines. Two flats with under 2.5 degrees of round edge between them are a bad edge too, and two with 5 or more never are for that reason.
-- Where several flaws apply, any of them may be named. A wafer with flats whose edge is damaged is a bad edge, even if it's also too far off or the wrong size, unless that edge left the sensor's range.
+- Where several flaws apply, any of them may be named. If the edge leaves the sensor's range, any flaw at all may be. A wafer with flats whose edge is damaged is a bad edge, even if it's also too far off or the wrong size, unless that edge left the sensor's range.
 - A flat that's deep enough to leave the sensor's range of 32.7 mm can't be measured, so its wafer is refused.
 - A turn needs at least 1,440 samples, and a 450 mm wafer needs more for its notch to be seen every time.
 - `recover` refuses if anything else in the cassette has changed, even for the better. Start a new driver then, which numbers the wafers afresh.

@@ -122,7 +122,7 @@ fn fit_notched(profile: Profile, shape: Shape) -> Fit fails Flaw {
   points = points_of(profile)
   window = find_notch(points, shape)
   circle = fit_circle(points, window, F64(shape.radius))
-  circle.check_limits(shape)
+  circle.check_limits(shape) catch flaw { fail confirmed(flaw, profile, window, shape) }
 
   edge = Edge { profile, points, circle, shape }
   for sector in window.last() + 1..window.first() + sector_count {
@@ -138,7 +138,11 @@ fn fit_notched(profile: Profile, shape: Shape) -> Fit fails Flaw {
 
   // A chip in the window would be measured as part of the notch, and turn it.
   width = edge.measure_dip(window)
-  notch = edge.measure_notch(window)
+  notch = edge.measure_notch(window) catch :no_notch {
+    // Damage can hide a notch, as a speck does by making up for what's missing.
+    fail if edge.is_damaged_in(window, width) { Flaw.bad_edge } else { Flaw.no_notch }
+  }
+
   if width > edge.widest_notch(notch) { fail :bad_edge }
 
   // Ripples can outweigh a faint notch. The window is then around them, and may cut the notch off.
@@ -149,6 +153,31 @@ fn fit_notched(profile: Profile, shape: Shape) -> Fit fails Flaw {
     notch: circle.direction_from_center(notch, F64(shape.notch_depth)),
     radius: shape.radius + rounded(circle.growth),
   }
+}
+
+// Returns the flaw to name when the circle that's fitted outside the window is beyond a limit. A
+// chip or a flat can pull it there, so it's only believed if that part of the edge is round.
+fn confirmed(flaw: Flaw, profile: Profile, window: Window, shape: Shape) -> Flaw {
+  if leaves_the_range(profile) { return flaw }
+
+  // This fit is exact, since a sound wafer that's far off or very small traces no sinusoid.
+  (nominal, roundness) = (F64(shape.radius), F64(shape.roundness))
+  spots = spots_of(profile, nominal)
+  var fitted = [true; sector_count]
+  for at in window.first()..=window.last() { fitted[wrapped(at)] = false }
+  if fit_chosen(spots, fitted, nominal).strays(spots, fitted, roundness) == 0 { return flaw }
+
+  // Such a wafer's notch can also be outside the window. So a circle that most of the edge is on is
+  // believed too, since damage elsewhere doesn't pull that one.
+  rough = rough_circle(spots, shape)
+  if rough.strays(spots, fitted, 2.0 * roundness) > sector_count / 4 { return :bad_edge }
+  rough.check_limits(shape) catch found { return found }
+  :bad_edge
+}
+
+// A sound edge looks damaged where it's beyond what the sensor can read.
+fn leaves_the_range(profile: Profile) -> Bool {
+  profile.sectors.any(sector => sector.lowest == -32_768 or sector.highest == 32_767)
 }
 
 // The chuck turns counterclockwise by `turn`, and the blade then picks the wafer up `shift` away
@@ -354,6 +383,15 @@ inline fn Edge.is_round(self, at: Int, allowed_depth: F64 = 0.0) -> Bool {
   rim = @circle.sample(to)
   slack = F64(@shape.roundness) + @circle.slope(to).abs() * (degree / 2.0)
   not (F64(sector.highest) > rim + slack or F64(sector.lowest) < rim - slack - allowed_depth)
+}
+
+// Whether the window has a speck, or its dip, of this width, is too deep or too wide for a notch.
+fn Edge.is_damaged_in(self, window: Window, width: Int) -> Bool {
+  for at in window.first()..=window.last() {
+    if not @is_round(at, 2.0 * F64(@shape.notch_depth)) { return true }
+  }
+
+  width > @widest_notch(F64(window.middle) + 0.5)
 }
 
 // Returns the direction of the notch from the chuck's axis, in degrees. It's measured twice, the

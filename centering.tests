@@ -442,6 +442,35 @@ test "a damaged wafer is only given a flaw that it has" (seed: u32) {
   }
 }
 
+test "a sound wafer is too far off center, even if its notch overflows the window" {
+  disk = Disk { x: -30_000.0, notch_depth: 1_750.0, radius: 40_000.0 }
+  expect fit_of(samples_of(disk, 7_200, disk.radius), Shape { radius: 40_000 }) fails :too_far_off
+}
+
+test "a wafer with little round edge left is a bad edge" {
+  (count, length) = (each(4..=8), each(100_000.0, 140_000.0))
+  flats = List.filled_by(count, n => Flat { from_notch: 360.0 * F64(n) / F64(count), length })
+  expect fit_of(samples_of(Disk { flats })) fails :bad_edge
+}
+
+test "a sound wafer on the very limit of its offset or its size is never a bad edge" (seed: u32) {
+  var rng = random.new(seed)
+  trial = random_trial(edit rng)
+  radius = trial.disk.radius
+  for (x, growth, flaw) in [(5_000.0, 0.0, Flaw.too_far_off), (0.0, 500.0, :wrong_size)] {
+    disk = Disk { x, notch: trial.disk.notch, notch_depth: 1_100.0, radius: radius + growth }
+    named = trial.flaw_of(trial.edge_of(disk), edit rng)
+    expect named is none or named == flaw
+  }
+}
+
+test "a wide chip is a bad edge even where it runs into a notch that the samples miss" {
+  disk = Disk { notch: 30.125, notch_depth: 700.0 }
+  expect fit_of(samples_of(disk, 1_440)) fails :no_notch
+  chip = Chip { from_notch: 0.5, width: 5_000.0, depth: 300.0 }
+  expect fit_of(samples_of(Disk { ..disk, chip }, 1_440)) fails :bad_edge
+}
+
 // These hold the limits that README.md gives.
 
 test "a chip that passes for part of a standard notch turns it by under 0.8 degrees" (seed: u32) {
@@ -466,4 +495,8 @@ test "a deep chip that all but touches the notch turns it by nearly that much" {
 test "on a wafer with no notch, a lone chip passes for one" {
   disk = Disk { notch_depth: 0.0, chip: Chip { from_notch: 200.0 } }
   expect fit_of(samples_of(disk)).notch == 200_000
+}
+
+test "dirt that fills the notch without standing out leaves a wafer with no notch" {
+  expect fit_of(samples_of(Disk {}).map(sample => max(sample, -300))) fails :no_notch
 }

@@ -87,10 +87,7 @@ fn fit_with_flats(profile: Profile, shape: Shape, flats: Flats) -> Fit fails Fla
   if not outline.is_followed(profile, shape) {
     // A bad edge has no sure center or size. But a sound one looks bad if it leaves the sensor's
     // range, and the rest of it then shows why.
-    if profile.sectors.any(sector => sector.lowest == -32_768 or sector.highest == 32_767) {
-      rough.check_limits(shape)
-    }
-
+    if leaves_the_range(profile) { rough.check_limits(shape) }
     fail :bad_edge
   }
 

@@ -136,6 +136,16 @@ fn fit_chosen(spots: Spots, chosen: Chosen, nominal: F64) -> Circle {
   sums.circle(nominal)
 }
 
+// How many of the chosen sectors have a spot that isn't within this slack of the circle.
+fn Circle.strays(self, spots: Spots, chosen: Chosen, slack: F64) -> Int {
+  var count = 0
+  for sector, pair in spots {
+    if chosen[sector] and not pair.all(spot => @depth_of(spot).abs() <= slack) { count += 1 }
+  }
+
+  count
+}
+
 // Finds the round part of the edge, however it's cut or damaged. It tries circles through three
 // spots that are a quarter turn apart. Two flats always leave 16 degrees' worth of those whole.
 fn rough_circle(spots: Spots, shape: Shape) -> Circle {
