@@ -45,6 +45,12 @@ test "a shape can't be made with flats that don't suit it" {
   expect tasks.isolated(() => Shape { radius: 50_000, flats }) fails tasks.StopReport { .. }
 }
 
+const one_inch_flats = flats_of((8_000, 500), (6_000, 500))
+
+test "flats don't suit a 1 inch wafer with the default largest offset" {
+  expect not one_inch_flats.suit(12_700, 100)
+}
+
 test "the notch's sizes don't limit a shape with flats" {
   expect Shape { ..Shape.with_flats_150mm(), roundness: 600, notch_width: 0 }.roundness == 600
 }
