@@ -31,6 +31,22 @@ pub fn Flats.suit(self, radius: u32, roundness: u16) -> Bool {
     and shortest * shortest > 4 * depth * (2 * i128(radius) - depth)
 }
 
+// A description that the check allows can be made, whatever its other limits are, and the check
+// allows every one that can. A Shape that would panic as it's made counts as a false claim.
+pub proof fn suit_is_exact(
+  flats: Flats,
+  radius: u32,
+  roundness: u16,
+  max_offset: u16,
+  other: Shape,
+) {
+  claim if flats.suit(radius, roundness) {
+    Shape { ..other, radius, roundness, max_offset, flats }.flats == flats
+  }
+
+  claim if other.flats is some(described) { described.suit(other.radius, other.roundness) }
+}
+
 // The two usual sizes. Their other limits are the defaults.
 pub fn Shape.with_flats_100mm(expected: Kind = :anything) -> Shape {
   primary = FlatLength { nominal: 32_500, tolerance: 2_500 }
