@@ -47,7 +47,7 @@ None.
 - A wafer that's too far off center, is the wrong size, has no notch or has a bad edge is flawed, and is neither turned nor shifted. So is one that has no primary flat or is the wrong kind. Wafers are notched unless they're described as having flats. Where notches are expected, a chip, a speck or a flat makes a bad edge.
 - A wafer whose edge has a ripple that outweighs its notch is refused as a bad edge, even if the ripple is within `roundness`.
 - The notch is one unbroken dip, no wider than `notch_width`. Anything else that's deeper than `roundness` is a bad edge, beside the notch as elsewhere. The driver may overlook less than half a degree, either of sound edge between two dips or of extra width.
-- A description with flats isn't allowed unless every secondary is shorter than every primary, the longest primary is no longer than the radius, and the shortest secondary is more than twice as deep as `roundness`, on a wafer of the nominal radius. The notch's width and depth play no part in it. It gives a secondary's length even if none is expected.
+- A description with flats isn't allowed unless every secondary is shorter than every primary, the longest primary is no longer than the radius, the largest offset is within a fifth of the radius, and the shortest secondary is more than twice as deep as `roundness`, on a wafer of the nominal radius. The notch's width and depth play no part in it. It gives a secondary's length even if none is expected.
 - A good wafer with flats has one primary, and one secondary or none. They're told apart by their lengths alone, straight from end to end. A flat's direction is that of the perpendicular to it from the wafer's center, and the secondary's angle is counterclockwise from the primary.
 - On the ready-made sizes, with 1,440 samples or more and 5 µm of noise, the center is found to 5 µm, the primary's direction to 0.03 degrees, the secondary's angle to 0.1 degrees and the lengths to 0.2 mm, at any allowed offset. A wafer within those margins of a limit may go either way.
 - A sound wafer that's round, or has only a secondary, has no primary flat. One that's good, except that its secondary isn't as expected, is the wrong kind. A secondary is where it's expected if it's within 5 degrees, either way around.

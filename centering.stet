@@ -27,14 +27,20 @@ pub data Shape {
   radius_tolerance: u16 = 500,
   notch_width: u16 = 3_500,  // the widest that a notch may be, however deep it is
   notch_depth: u16 = 1_000,  // the usual depth; from about half to twice this is accepted
-  roundness: u16 = 100,      // how far any other sample may stray from the circle, noise included
-  max_offset: u16 = 5_000,   // the most that the arm can correct
+  roundness: u16 = 100,  // how far any other sample may stray from the circle, noise included
+  max_offset: u16 = default_max_offset,  // the most that the arm can correct
   flats: Flats? = none,
 }
-  where 5 * Int(max_offset) <= radius and match flats {
-    none => 2 * Int(roundness) < notch_depth and 0 < 4 * Int(notch_width) <= radius
-    some(described) => described.suit(radius, roundness)
+  where match flats {
+    none => is_small_offset(max_offset, radius)
+      and 2 * Int(roundness) < notch_depth
+      and 0 < 4 * Int(notch_width) <= radius
+    some(described) => described.suit(radius, roundness, max_offset)
   }
+
+const default_max_offset: u16 = 5_000
+
+inline fn is_small_offset(max_offset: u16, radius: u32) -> Bool { 5 * Int(max_offset) <= radius }
 
 pub data Fit {
   offset: Offset,  // of the wafer's center from the chuck's axis

@@ -16,15 +16,17 @@ pub type Kind = anything | no_secondary | secondary_at(Angle)
 // A good wafer has one primary, and one secondary or none.
 pub data Flats { primary: FlatLength, secondary: FlatLength, expected: Kind = :anything }
 
-// Whether a wafer of this radius may be described as having these flats. Length alone has to tell
-// the two apart, and a secondary has to stand out from an uneven edge.
-pub fn Flats.suit(self, radius: u32, roundness: u16) -> Bool {
+// Whether a Shape can be made with these flats and limits. The offset has to be small beside the
+// wafer, length alone has to tell the flats apart, and a secondary has to stand out from an uneven
+// edge.
+pub fn Flats.suit(self, radius: u32, roundness: u16, max_offset: u16 = default_max_offset) -> Bool {
   claim never panics
 
   // Half of the shortest secondary has to be longer than half of a chord that's just twice as deep
   // as the roundness.
   (shortest, depth) = (i128(@secondary.shortest()), 2 * i128(roundness))
-  @secondary.longest() < @primary.shortest()
+  is_small_offset(max_offset, radius)
+    and @secondary.longest() < @primary.shortest()
     and @primary.longest() <= radius
     and shortest > 0
     and depth < radius
@@ -40,11 +42,13 @@ pub proof fn suit_is_exact(
   max_offset: u16,
   other: Shape,
 ) {
-  claim if flats.suit(radius, roundness) {
+  claim if flats.suit(radius, roundness, max_offset) {
     Shape { ..other, radius, roundness, max_offset, flats }.flats == flats
   }
 
-  claim if other.flats is some(described) { described.suit(other.radius, other.roundness) }
+  claim if other.flats is some(described) {
+    described.suit(other.radius, other.roundness, other.max_offset)
+  }
 }
 
 // The two usual sizes. Their other limits are the defaults.

@@ -47,8 +47,24 @@ test "a shape can't be made with flats that don't suit it" {
 
 const one_inch_flats = flats_of((8_000, 500), (6_000, 500))
 
-test "flats don't suit a 1 inch wafer with the default largest offset" {
+test "flats only suit a 1 inch wafer if its largest offset is within a fifth of its radius" {
   expect not one_inch_flats.suit(12_700, 100)
+  expect not one_inch_flats.suit(12_700, 100, 2_541)
+  expect one_inch_flats.suit(12_700, 100, 2_540)
+
+  sim.allow_panics(1)
+  expect tasks.isolated(() => Shape {
+    radius: 12_700,
+    max_offset: 2_541,
+    flats: one_inch_flats,
+  }) fails tasks.StopReport { .. }
+}
+
+test "a 1 inch wafer with flats is measured" {
+  shape = Shape { radius: 12_700, max_offset: 2_540, flats: one_inch_flats }
+  flats: List<Flat> = [Flat { length: 8_000.0 }, Flat { from_notch: 90.0, length: 6_000.0 }]
+  disk = Disk { x: 500.0, notch: 33.0, notch_depth: 0.0, radius: 12_700.0, flats }
+  expect_measured(Scan { shape }.fit(disk), disk)
 }
 
 test "the notch's sizes don't limit a shape with flats" {
