@@ -9,7 +9,7 @@ None.
 3. A wafer is only carried, spun or turned once vacuum has confirmed the grip, with no other move in between, and is never lifted or lowered against a vacuum that still holds it.
 4. Every wafer has exactly one recorded location. It's marked uncertain if vacuum is lost in transit, and then nothing moves.
 5. The notch never pulls a wafer off center: its samples are left out of the centering fit.
-6. A wafer that's reported as centered is centered, with its notch where it was asked for, after one spin and one pass over the samples. The one limit is the sensor's: damage that can't be told from one unbroken dip, no wider than `notch_width`, can turn the notch or pass for one, by as much as README.md gives.
+6. A wafer that's reported as centered is centered, with its notch where it was asked for, after one spin and one pass over the samples. There are two limits, and README.md gives the size of each. Damage that can't be told from one unbroken dip, no wider than `notch_width`, can turn the notch or pass for one. And a wide `notch_width` lets noise and unevenness turn even a sound wafer's notch, by about a degree or more at the widest.
 7. A wafer of an allowed thickness that lies flat is recorded once, in the slot that it's in, whether it sits high or low.
 8. A slot with one wafer of an allowed thickness in it is never called doubled. A pair of such wafers that lies flat always is, unless a slant is in the way too.
 9. The arm never enters a slot that holds either side of a slanted wafer, or that lies between them, whatever that wafer rests on. README.md names the tolerances that are too loose for the beam to tell.

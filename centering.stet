@@ -22,6 +22,8 @@ pub data Offset { x: i32 = 0, y: i32 = 0 }
 // The `where` keeps a stray sample from passing for the notch. It also keeps the notch and the
 // offset small beside the wafer, since otherwise the edge is no longer a sinusoid. A wafer with
 // `flats` has no notch, so the notch's sizes then play no part.
+//
+// A wider `notch_width` makes the notch's direction less accurate, by as much as README.md gives.
 pub data Shape {
   radius: u32 = 150_000,
   radius_tolerance: u16 = 500,

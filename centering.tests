@@ -500,3 +500,35 @@ test "on a wafer with no notch, a lone chip passes for one" {
 test "dirt that fills the notch without standing out leaves a wafer with no notch" {
   expect fit_of(samples_of(Disk {}).map(sample => max(sample, -300))) fails :no_notch
 }
+
+// Fits a sound wafer through 5 micrometers of noise.
+fn noisy_fit(edit rng: random.Rng, disk: Disk, count: Size, shape: Shape) -> Fit {
+  clean = samples_of(disk, count, F64(shape.radius))
+  fit_of(clean.map(sample => Sample(sample + rounded(5.0 * rng.normal()))), shape)
+}
+
+test "a wide `notch_width` costs no more accuracy than was measured, and a fifth" (seed: u32) {
+  var rng = random.new(seed)
+  rows: List<(u16, F64, F64)> = [
+    (3_500, 0.05, 0.02),
+    (10_000, 0.12, 0.06),
+    (20_000, 0.3, 0.14),
+    (37_500, 1.0, 0.36),
+  ]
+  for (notch_width, coarse, fine) in rows {
+    (disk, shape) = (random_disk(edit rng), Shape { notch_width })
+    expect notch_error(noisy_fit(edit rng, disk, 1_440, shape), disk) < 1.2 * coarse
+    expect notch_error(noisy_fit(edit rng, disk, 7_200, shape), disk) < 1.2 * fine
+  }
+}
+
+test "at the widest `notch_width`, some sound wafers' notches are half a degree out" {
+  var rng = random.new(1), worst = 0.0
+  for _ in 0..500 {
+    disk = random_disk(edit rng)
+    worst =
+      max(worst, notch_error(noisy_fit(edit rng, disk, 1_440, Shape { notch_width: 37_500 }), disk))
+  }
+
+  expect worst > 0.5
+}
