@@ -54,6 +54,6 @@ None.
 - Anything else on a wafer with flats is a bad edge: a flat of neither length, two primaries, two secondaries, a notch, or a chip or speck. `roundness` holds along a flat as on the round edge. It's measured from the fitted circle and lines. Two flats with under 2.5 degrees of round edge between them are a bad edge too, and two with 5 or more never are for that reason.
 - Where several flaws apply, any of them may be named. If the edge leaves the sensor's range, any flaw at all may be. A wafer with flats whose edge is damaged is a bad edge, even if it's also too far off or the wrong size, unless that edge left the sensor's range.
 - A flat that's deep enough to leave the sensor's range of 32.7 mm can't be measured, so its wafer is refused.
-- A turn needs at least 1,440 samples, and a 450 mm wafer needs more for its notch to be seen every time.
+- A turn needs at least 1,440 samples. A notch that's shallower than README.md gives for the wafer and the samples may be refused as no notch. With 1,440, that takes in a standard notch on a 450 mm wafer.
 - `recover` refuses if anything else in the cassette has changed, even for the better. Start a new driver then, which numbers the wafers afresh.
 - The driver sets no time limits. The port's provider does, or the caller's deadline.

@@ -24,11 +24,13 @@ pub data Offset { x: i32 = 0, y: i32 = 0 }
 // `flats` has no notch, so the notch's sizes then play no part.
 //
 // A wider `notch_width` makes the notch's direction less accurate, by as much as README.md gives.
+// That also gives the least depth that's always found, which is well over half of `notch_depth`,
+// since a notch's tip can fall between two samples.
 pub data Shape {
   radius: u32 = 150_000,
   radius_tolerance: u16 = 500,
   notch_width: u16 = 3_500,  // the widest that a notch may be, however deep it is
-  notch_depth: u16 = 1_000,  // the usual depth; from about half to twice this is accepted
+  notch_depth: u16 = 1_000,  // the usual depth; the deepest sample has to be half to twice this
   roundness: u16 = 100,  // how far any other sample may stray from the circle, noise included
   max_offset: u16 = default_max_offset,  // the most that the arm can correct
   flats: Flats? = none,

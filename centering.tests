@@ -532,3 +532,29 @@ test "at the widest `notch_width`, some sound wafers' notches are half a degree 
 
   expect worst > 0.5
 }
+
+test "a notch of the least depth that was measured is always found" (seed: u32) {
+  var rng = random.new(seed)
+  rows: List<(u32, F64, F64)> = [
+    (50_000, 670.0, 580.0),
+    (75_000, 720.0, 600.0),
+    (100_000, 780.0, 610.0),
+    (150_000, 880.0, 640.0),
+    (225_000, 1_050.0, 670.0),
+  ]
+  for (radius, coarse, fine) in rows {
+    (disk, shape) = (random_disk(edit rng, F64(radius)), Shape { radius })
+    expect notch_error(
+      noisy_fit(edit rng, Disk { ..disk, notch_depth: coarse }, 1_440, shape),
+      disk,
+    ) < 0.15
+    expect notch_error(noisy_fit(edit rng, Disk { ..disk, notch_depth: fine }, 7_200, shape), disk)
+      < 0.1
+  }
+}
+
+test "with 1,440 samples, a shallower notch is refused if its tip is midway between two" {
+  disk = Disk { notch: 30.0, notch_depth: each(700.0, 800.0) }
+  expect fit_of(samples_of(disk, 1_440)).notch == 30_000
+  expect fit_of(samples_of(Disk { ..disk, notch: 30.125 }, 1_440)) fails :no_notch
+}
