@@ -1,5 +1,7 @@
 # Reviews
 
+Each review describes the program as it was that day. Both bugs below have since been fixed, and so has `flats.suit`. A reject slot that isn't empty is passed over, as the owner has decided. README.md has the limits that remain.
+
 ## 2027-01-09, after reject slots were added
 One bug was found, in the map. None was found in reject slots or centering.
 
