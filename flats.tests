@@ -278,6 +278,14 @@ test "a wafer that's too far off or the wrong size is refused for that" {
   }
 }
 
+test "a chipped wafer is a bad edge, even if it's too far off center as well" {
+  scan = Scan { shape: Shape.with_flats_100mm(:secondary_at(90_000)) }
+  disk = Disk { ..Standard.small.disk(90.0), x: 5_500.0 }
+  expect scan.fit(disk) fails :too_far_off
+  chip = Chip { from_notch: 200.0, width: 1_000.0, depth: 500.0 }
+  expect scan.fit(Disk { ..disk, chip }) fails :bad_edge
+}
+
 // Moves the edge out by `height`, over a stretch that's this far counterclockwise from the primary.
 fn raise(edit samples: [Sample], disk: Disk, from_primary: F64, width: F64, height: Sample) {
   to = Direction.of((disk.notch + from_primary) * degree)

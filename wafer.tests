@@ -238,9 +238,14 @@ test "a batch doesn't start with a wafer on the arm" {
   expect driver.center_all(0) fails Refusal.arm_full
 }
 
+// A batch calls the robot this often for each wafer that it centers, and the first few of those
+// reach in, lift the wafer and grip it.
+const calls_for_a_wafer = 41
+const calls_to_grip = 3
+
 test "a fault in a batch still reports the wafers that were finished" {
   var driver = Driver.start()
-  Robot.cause(:slip, 44)  // The first wafer takes 41 calls, and the next is gripped 3 later.
+  Robot.cause(:slip, calls_for_a_wafer + calls_to_grip)
   expect driver.center_all(0) fails Interrupted { fault: :vacuum_lost, placements: [_] }
   expect driver.ledger.uncertain_wafer() == 4
   expect driver.center_all(0) fails Refusal.halted
@@ -288,6 +293,58 @@ test "a halt doesn't end if the wafer was put on a pair, where only the count gi
 
   Robot.wafers[0].place = :slot(2)
   expect driver.recover(:removed) fails Refusal.cassette_changed
+}
+
+const six = Setup { layout: Layout { slot_count: 6 } }
+
+// That cassette, with a good wafer for each time that a slot is listed.
+fn six_with(slots: [Size]) -> Simulator {
+  var robot = Simulator.new(slots.map(slot => simulator.Wafer { place: :slot(slot) }))
+  robot.layout = six.layout
+  robot
+}
+
+test "a missing or blocked slot is named before the arm, and an empty or occupied one after"
+    with Robot = six_with([0, 2, 2]) {
+  var driver = Driver.start(six)
+  var calls = Robot.call_count
+  expect driver.place(0) fails Refusal.arm_empty
+  expect Robot.call_count == calls
+
+  _ = driver.pick(0)
+  calls = Robot.call_count
+  expect driver.pick(2) fails Refusal.slot_blocked
+  expect driver.pick(1) fails Refusal.arm_full
+  expect driver.center_all(0, [6]) fails Refusal.no_such_slot
+  expect driver.center_all(0, [5]) fails Refusal.arm_full
+  expect Robot.call_count == calls
+}
+
+test "a halt is named before a missing slot, and outlasts a bad sweep"
+    with Robot = six_with([0, 2, 2]) {
+  var driver = Driver.start(six)
+  _ = driver.pick(0)
+  Robot.cause(:leak, 0)
+  expect driver.place(0) fails Fault.vacuum_lost
+  expect driver.center_all(0, [6]) fails Refusal.halted
+  expect driver.pick(6) fails Refusal.halted
+
+  Robot.wafers[0].place = :slot(0)
+  Robot.sweep.answer_next(:swept(cassette.Sweep { edges: [44_000] }))
+  expect driver.recover(:in_slot(0)) fails BadSweep.ends_broken
+  expect driver.ledger.wafers[0] == Wafer { location: :arm, is_uncertain: true }
+
+  driver.recover(:in_slot(0))
+  expect not driver.is_halted() and driver.ledger.wafers[0] == Wafer { location: :slot(0) }
+}
+
+test "an interrupted batch is shown with its fault, and how many wafers it finished"
+    with Robot = six_with([0, 1, 2]) {
+  (finished, shown) =
+    each<(Size, Str)>((1, "vacuum was lost, after 1 wafer"), (2, "vacuum was lost, after 2 wafers"))
+  var driver = Driver.start(six)
+  Robot.cause(:leak, finished * calls_for_a_wafer + calls_to_grip)
+  expect driver.center_all(0) fails Interrupted(stopped) and "{stopped}" == shown
 }
 
 fn latch_next(edges: [cassette.Height]) {
@@ -408,4 +465,14 @@ test "the same shadow is a gentler slant if the beam crosses more of the wafer" 
 test "a gentle slant and a seated stack block only their own slots" {
   expect_six(six_slots, [58_000, 60_775], [:empty, :slanted, :slanted], [1])
   expect_six(six_slots, [54_000, 56_325], [:empty, :doubled], [1, 1, 1])
+}
+
+test "a stack of three that sits a little low is in the way of both its neighbors" {
+  expect_six(six_slots, [53_725, 56_050], [:unclear, :doubled, :unclear], [1, 1, 1])
+  expect_six(six_slots, [53_726, 56_051], [:empty, :doubled], [1, 1, 1])
+}
+
+test "in the 100 mm cassette, a seated stack of three is in the way of the slot above" {
+  small = Layout { ..six_slots, pitch: 4_760, thickness: 525, thickness_tolerance: 100 }
+  expect_six(small, [53_520, 55_095], [:empty, :empty, :doubled, :unclear], [2, 2, 2])
 }

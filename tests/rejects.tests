@@ -1,7 +1,7 @@
 // Runs batches with reject slots, and looks at where the simulator's wafers really end up.
 
-import wafer { Driver, Interrupted, Placement, Refusal }
-import ../cassette { Slot }
+import wafer { Driver, Interrupted, Placement, Refusal, Setup }
+import ../cassette { Layout, Slot }
 import ../centering { Offset }
 import ../disk { Disk }
 import ../ledger
@@ -150,6 +150,17 @@ test "a reject slot that's occupied, blocked or already filled is passed over" {
   expect routes(driver.center_all(90_000, [unusable, 24, 24, unusable, 23]).placements)
     == [(0, 0, 0), (1, 1, 24), (2, 2, 2), (3, 3, 23)]
   expect Robot.wafers[1].place == :slot(24) and Robot.wafers[3].place == :slot(23)
+}
+
+test "a good wafer in a reject slot is centered, and stays there" {
+  Robot.layout = Layout { slot_count: 6 }
+  Robot.wafers = [notchless(1), notchless(2), good(5)]
+  var driver = Driver.start(Setup { layout: Robot.layout })
+  placements = driver.center_all(90_000, [5, 4]).placements
+  expect placements.map(one => one.outcome)
+    is [:flawed(:no_notch), :flawed(:no_notch), :centered(_)]
+  expect routes(placements) == [(0, 1, 4), (1, 2, 2), (2, 5, 5)]
+  expect_wafers_in(driver, [4, 2, 5])
 }
 
 test "a flawed wafer goes back to its own slot if no reject slot is empty" {
