@@ -3,11 +3,11 @@
 // An off-center wafer's edge traces a sinusoid. The notch is found first, as the one sector that
 // dips below its neighbors, and the sinusoid is fitted by least squares to the sectors away from
 // it. The notch's direction is then the centroid of what's missing from under that curve, which
-// has to be one narrow dip. Wafers with flats are fitted another way, in flats.stet.
+// has to be one narrow dip. Wafers with flats are fitted another way, in centering/flats.stet.
 
 pub module
 
-part flats, outline
+part centering/geometry, centering/spots, centering/flats, centering/outline
 
 import math { tau }
 import ./profile { Profile, Sector, Strips, sector_count }
@@ -175,12 +175,13 @@ fn confirmed(flaw: Flaw, profile: Profile, window: Window, shape: Shape) -> Flaw
   spots = spots_of(profile, nominal)
   var fitted = [true; sector_count]
   for at in window.first()..=window.last() { fitted[wrapped(at)] = false }
-  if fit_chosen(spots, fitted, nominal).strays(spots, fitted, roundness) == 0 { return flaw }
+  exact = fit_chosen(spots, fitted, nominal)
+  if count_strays(spots, fitted, exact, roundness) == 0 { return flaw }
 
   // Such a wafer's notch can also be outside the window. So a circle that most of the edge is on is
   // believed too, since damage elsewhere doesn't pull that one.
   rough = rough_circle(spots, shape)
-  if rough.strays(spots, fitted, 2.0 * roundness) > sector_count / 4 { return :bad_edge }
+  if count_strays(spots, fitted, rough, 2.0 * roundness) > sector_count / 4 { return :bad_edge }
   rough.check_limits(shape) catch found { return found }
   :bad_edge
 }
@@ -207,19 +208,6 @@ fn Offset.turned(self, angle: Angle) -> Offset {
   (x, y) = (F64(@x), F64(@y))
   Offset { x: i32(rounded(x * to.cos - y * to.sin)), y: i32(rounded(x * to.sin + y * to.cos)) }
 }
-
-fn rounded(x: F64) -> Int {
-  x.round().to_int() else panic("a fit of 16-bit samples is finite")
-}
-
-const degree = tau / 360.0
-
-data Direction { cos: F64, sin: F64 }
-
-fn Direction.of(radians: F64) -> Direction { Direction { cos: radians.cos(), sin: radians.sin() } }
-
-const sector_middles: List<Direction> =
-  List.filled_by(sector_count, sector => Direction.of((F64(sector) + 0.5) * degree))
 
 // A sector's mean sample, and the mean of its samples' directions.
 data Point { mean: F64, direction: Direction }
@@ -265,17 +253,6 @@ type Strip = Int where -450 <= it < 4_050
 fn Window.first_strip(self, strips: Strips) -> Strip { @first() * strips.per_sector }
 fn Window.last_strip(self, strips: Strips) -> Strip { (@last() + 1) * strips.per_sector - 1 }
 
-// Brings a sector's number back into range, from up to a turn beyond it on either side.
-inline fn wrapped(sector: Int) -> Int {
-  if sector < 0 {
-    sector + sector_count
-  } else if sector >= sector_count {
-    sector - sector_count
-  } else {
-    sector
-  }
-}
-
 // The widest angle that a notch can cover, which is when it's at its nearest to the axis.
 fn Shape.notch_degrees(self) -> F64 { F64(@notch_width) / F64(@radius - @max_offset) / degree }
 
@@ -316,32 +293,6 @@ fn find_notch(points: Points, shape: Shape) -> Window {
   }
 
   Window { middle, reach }
-}
-
-// A wafer whose center is at (x, y), and whose radius is `growth` more than the nominal one.
-data Circle { x: F64, y: F64, growth: F64, nominal: F64 }
-
-inline fn Circle.along(self, to: Direction) -> F64 { @x * to.cos + @y * to.sin }
-inline fn Circle.across(self, to: Direction) -> F64 { @y * to.cos - @x * to.sin }
-
-inline fn Circle.check_limits(self, shape: Shape) fails Flaw {
-  if @x.hypot(@y) > F64(shape.max_offset) { fail :too_far_off }
-  if @growth.abs() > F64(shape.radius_tolerance) { fail :wrong_size }
-}
-
-// How far the edge falls short of the sinusoid, where the ray misses the wafer's center. These are
-// the first two terms of r - sqrt(r² - across²).
-inline fn Circle.sag(self, to: Direction) -> F64 {
-  share = @across(to) * (1.0 / @nominal)
-  squared = share * share
-  @nominal * squared * (0.5 + 0.125 * squared)
-}
-
-// The sample that a perfect wafer would give, and how fast that changes for each radian.
-inline fn Circle.sample(self, to: Direction) -> F64 { @growth + @along(to) - @sag(to) }
-
-inline fn Circle.slope(self, to: Direction) -> F64 {
-  @across(to) * (1.0 + @along(to) * (1.0 / @nominal))
 }
 
 // The first round fits a plain sinusoid. The second takes out the sag that this one predicts, which
@@ -534,17 +485,6 @@ fn Edge.dips(self, strips: Strips, strip: Strip) -> Bool {
 fn Edge.excess(self, at: Int) -> F64 {
   point = @points[wrapped(at)]
   point.mean - @circle.sample(point.direction)
-}
-
-// The axis and the wafer's center see the notch in directions that differ by up to some degrees.
-fn Circle.direction_from_center(self, from_axis: F64, notch_depth: F64) -> Angle {
-  to = Direction.of(from_axis * degree)
-  distance = @nominal + @sample(to) - notch_depth / 3.0  // This is to the V's centroid.
-  angle_toward(distance * to.cos - @x, distance * to.sin - @y)
-}
-
-fn angle_toward(x: F64, y: F64) -> Angle {
-  rounded(y.atan2(x) / degree * 1_000.0).floor_mod(360_000)
 }
 
 // Whatever the sectors in the window hold, the fit is the same to the last bit.

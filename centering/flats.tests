@@ -1,8 +1,8 @@
 import random
 import sim
 import tasks
-import ./disk { Chip, Disk, Flat }
-import ./profile { Sample }
+import ../disk { Chip, Disk, Flat }
+import ../profile { Sample }
 
 fn flats_of(primary: (u32, u32), secondary: (u32, u32)) -> Flats {
   Flats {

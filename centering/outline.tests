@@ -1,6 +1,6 @@
 import random
-import ./disk { Disk, Flat }
-import ./profile { Sample }
+import ../disk { Disk, Flat }
+import ../profile { Sample }
 
 fn readings_of(disk: Disk, count: Size) -> List<Sample> {
   List.filled_by(count, k => {

@@ -18,164 +18,6 @@ fn trace_outline(profile: Profile, spots: Spots, rough: Circle, shape: Shape) ->
   Outline { circle: fit_chosen(spots, clear_of(lines, profile, shape), F64(shape.radius)), lines }
 }
 
-// A place on the edge.
-data Spot { x: F64, y: F64 }
-
-// Two spots stand for each sector's samples. They have the same mean, spread and slope.
-type Spots = [[Spot; 2]; sector_count]
-
-fn spots_of(profile: Profile, nominal: F64) -> Spots {
-  claim never panics
-  claim every sector in 0..sector_count {
-    identical(result[sector], spots_in(profile, sector, nominal))
-  }
-
-  var spots = [[Spot { x: 0.0, y: 0.0 }; 2]; sector_count]
-  for sector in 0..sector_count { spots[sector] = spots_in(profile, sector, nominal) }
-  spots
-}
-
-fn spots_in(profile: Profile, sector: Int, nominal: F64) -> [Spot; 2] {
-  proved require 0 <= sector < sector_count
-
-  claim never panics
-
-  // Positions are counted in samples.
-  start = profile.start_of(sector)
-  size = F64(profile.start_of(sector + 1) - start)
-  (middle, spread) = ((size - 1.0) / 2.0, ((size * size - 1.0) / 12.0).sqrt())
-
-  totals = profile.sectors[sector]
-  mean = F64(totals.sum) / size
-  rise = (F64(totals.moment) / size - mean * middle) / spread
-  [
-    ray(profile, sector, F64(start) + middle - spread).spot_at(nominal + mean - rise),
-    ray(profile, sector, F64(start) + middle + spread).spot_at(nominal + mean + rise),
-  ]
-}
-
-inline fn Direction.spot_at(self, distance: F64) -> Spot {
-  Spot { x: distance * @cos, y: distance * @sin }
-}
-
-// The direction of one of a sector's samples. It's within half a degree of the sector's middle, so
-// a short series does in place of sin and cos.
-inline fn ray(profile: Profile, sector: Int, sample: F64) -> Direction {
-  slip = sample * (tau / F64(profile.sample_count)) - (F64(sector) + 0.5) * degree
-  (cos, sin) = (1.0 - 0.5 * slip * slip, slip - slip * slip * slip * (1.0 / 6.0))
-  middle = sector_middles[sector]
-  Direction { cos: middle.cos * cos - middle.sin * sin, sin: middle.sin * cos + middle.cos * sin }
-}
-
-// Totals of some spots, from which a shape is fitted by least squares. Here z is x² + y².
-data Sums {
-  count: F64 = 0.0,
-  x: F64 = 0.0,
-  y: F64 = 0.0,
-  z: F64 = 0.0,
-  xx: F64 = 0.0,
-  xy: F64 = 0.0,
-  yy: F64 = 0.0,
-  xz: F64 = 0.0,
-  yz: F64 = 0.0,
-}
-
-inline fn Sums.add(edit self, spot: Spot) {
-  Spot { x, y } = spot
-  z = x * x + y * y
-  (@count, @x, @y, @z) = (@count + 1.0, @x + x, @y + y, @z + z)
-  (@xx, @xy, @yy) = (@xx + x * x, @xy + x * y, @yy + y * y)
-  (@xz, @yz) = (@xz + x * z, @yz + y * z)
-}
-
-// The sums of x², xy and y², with the means taken out.
-fn Sums.scatter(self) -> (F64, F64, F64) {
-  (@xx - @x * @x / @count, @xy - @x * @y / @count, @yy - @y * @y / @count)
-}
-
-// On a circle, z is linear in x and y, so this is exact at any offset. It's not a number unless
-// the spots settle a circle.
-fn Sums.circle(self, nominal: F64) -> Circle {
-  (xx, xy, yy) = @scatter()
-  (xz, yz) = (@xz - @x * @z / @count, @yz - @y * @z / @count)
-  divisor = 2.0 * (xx * yy - xy * xy)
-  (x, y) = ((xz * yy - yz * xy) / divisor, (yz * xx - xz * xy) / divisor)
-  radius = ((@z - 2.0 * (x * @x + y * @y)) / @count + x * x + y * y).sqrt()
-  Circle { x, y, growth: radius - nominal, nominal }
-}
-
-// Returns the line that's nearest to the spots, with its normal on the same side as the guess's.
-fn Sums.line(self, guess: Line) -> Line {
-  (xx, xy, yy) = @scatter()
-  across = Direction.of((-2.0 * xy).atan2(yy - xx) / 2.0)
-  side = 1.0.copysign(across.dot(guess.normal))
-  normal = Direction { cos: side * across.cos, sin: side * across.sin }
-  Line { normal, distance: (@x * normal.cos + @y * normal.sin) / @count }
-}
-
-inline fn Circle.radius(self) -> F64 { @nominal + @growth }
-
-// How far a spot is inside the circle.
-inline fn Circle.depth_of(self, spot: Spot) -> F64 {
-  (x, y) = (spot.x - @x, spot.y - @y)
-  @radius() - (x * x + y * y).sqrt()
-}
-
-// Which sectors go into a fit.
-type Chosen = [Bool; sector_count]
-
-fn fit_chosen(spots: Spots, chosen: Chosen, nominal: F64) -> Circle {
-  var sums = Sums {}
-  for sector in 0..sector_count {
-    if chosen[sector] {
-      sums.add(spots[sector][0])
-      sums.add(spots[sector][1])
-    }
-  }
-
-  sums.circle(nominal)
-}
-
-// How many of the chosen sectors have a spot that isn't within this slack of the circle.
-fn Circle.strays(self, spots: Spots, chosen: Chosen, slack: F64) -> Int {
-  var count = 0
-  for sector, pair in spots {
-    if chosen[sector] and not pair.all(spot => @depth_of(spot).abs() <= slack) { count += 1 }
-  }
-
-  count
-}
-
-// Finds the round part of the edge, however it's cut or damaged. It tries circles through three
-// spots that are a quarter turn apart. Two flats always leave 16 degrees' worth of those whole.
-fn rough_circle(spots: Spots, shape: Shape) -> Circle {
-  nominal = F64(shape.radius)
-  var best = Circle { x: 0.0, y: 0.0, growth: 0.0, nominal }, least = F64.infinity()
-  for first in 0..sector_count by 5 {
-    var sums = Sums {}
-    for step in [0, 90, 180] { sums.add(spots[wrapped(first + step)][0]) }
-    circle = sums.circle(nominal)
-
-    // With roots, many small misses count for more than a few large ones.
-    var misses = 0.0
-    for sector in 0..sector_count by 4 { misses += circle.depth_of(spots[sector][0]).abs().sqrt() }
-    if misses < least { (best, least) = (circle, misses) }
-  }
-
-  // Those three spots may be off by the roundness, and so may any other. The second round drops
-  // more of the flats' ends.
-  for slack in [2.0 * F64(shape.roundness), F64(shape.roundness)] {
-    var chosen = [false; sector_count]
-    for sector, pair in spots {
-      chosen[sector] = pair.all(spot => best.depth_of(spot).abs() <= slack)
-    }
-
-    best = fit_chosen(spots, chosen, nominal)
-  }
-
-  best
-}
-
 // The line of a flat. Its normal points out of the wafer, and its distance is from the axis.
 data Line { normal: Direction, distance: F64 }
 
@@ -189,8 +31,6 @@ fn Line.length(self, circle: Circle) -> F64 {
 fn Line.half_angle(self, circle: Circle) -> F64 {
   (@length(circle) / 2.0).atan2(@distance - circle.along(@normal))
 }
-
-inline fn Direction.dot(self, other: Direction) -> F64 { @cos * other.cos + @sin * other.sin }
 
 // Fits a line to the deepest cut in the chosen sectors, if there's one that could be a flat.
 fn find_line(spots: Spots, chosen: Chosen, circle: Circle, shape: Shape) -> Line? {
@@ -227,7 +67,16 @@ fn Line.refitted(self, spots: Spots, circle: Circle) -> Line {
     }
   }
 
-  if sums.count < 2.0 { self } else { sums.line(self) }
+  if sums.count < 2.0 { self } else { @fitted_to(sums) }
+}
+
+// Returns the line that's nearest to some spots, with its normal on the same side as this one's.
+fn Line.fitted_to(self, sums: Sums) -> Line {
+  (xx, xy, yy) = sums.scatter()
+  across = Direction.of((-2.0 * xy).atan2(yy - xx) / 2.0)
+  side = 1.0.copysign(across.dot(@normal))
+  normal = Direction { cos: side * across.cos, sin: side * across.sin }
+  Line { normal, distance: (sums.x * normal.cos + sums.y * normal.sin) / sums.count }
 }
 
 // Chooses the sectors whose samples all fall short of the lines by more than twice the roundness,
@@ -301,23 +150,10 @@ fn Outline.span(self, first: Direction, last: Direction) -> Span {
   Span { lowest: lowest - @circle.nominal, highest: highest - @circle.nominal }
 }
 
-// How far a ray from the axis runs before it meets the circle, or the line.
-inline fn Circle.reach(self, to: Direction) -> F64 {
-  @along(to) + (@radius() * @radius() - @across(to) * @across(to)).sqrt()
-}
-
+// How far a ray from the axis runs before it meets the line.
 inline fn Line.reach(self, to: Direction) -> F64 {
   cos = to.dot(@normal)
   if cos > 0.0 { @distance / cos } else { F64.infinity() }
-}
-
-// Whatever the other sectors hold, the fit is the same to the last bit.
-proof fn only_chosen_are_fitted(a: Spots, b: Spots, chosen: Chosen, nominal: F64) {
-  require every sector in 0..sector_count {
-    if chosen[sector] { identical(a[sector], b[sector]) }
-  }
-
-  claim identical(fit_chosen(a, chosen, nominal), fit_chosen(b, chosen, nominal))
 }
 
 // This sample, and twice the roundness more, would be inside the line anywhere in the sector.

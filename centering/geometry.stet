@@ -1,0 +1,96 @@
+// The directions and circles that every fit works with. Lengths are in micrometers, and positions
+// are from the chuck's axis.
+
+part of centering
+
+const degree = tau / 360.0
+
+fn rounded(x: F64) -> Int {
+  x.round().to_int() else panic("a fit of 16-bit samples is finite")
+}
+
+fn angle_toward(x: F64, y: F64) -> Angle {
+  rounded(y.atan2(x) / degree * 1_000.0).floor_mod(360_000)
+}
+
+// Brings a sector's number back into range, from up to a turn beyond it on either side.
+inline fn wrapped(sector: Int) -> Int {
+  if sector < 0 {
+    sector + sector_count
+  } else if sector >= sector_count {
+    sector - sector_count
+  } else {
+    sector
+  }
+}
+
+data Direction { cos: F64, sin: F64 }
+
+fn Direction.of(radians: F64) -> Direction { Direction { cos: radians.cos(), sin: radians.sin() } }
+
+inline fn Direction.dot(self, other: Direction) -> F64 { @cos * other.cos + @sin * other.sin }
+
+const sector_middles: List<Direction> =
+  List.filled_by(sector_count, sector => Direction.of((F64(sector) + 0.5) * degree))
+
+// The direction of one of a sector's samples. It's within half a degree of the sector's middle, so
+// a short series does in place of sin and cos.
+inline fn ray(profile: Profile, sector: Int, sample: F64) -> Direction {
+  slip = sample * (tau / F64(profile.sample_count)) - (F64(sector) + 0.5) * degree
+  (cos, sin) = (1.0 - 0.5 * slip * slip, slip - slip * slip * slip * (1.0 / 6.0))
+  middle = sector_middles[sector]
+  Direction { cos: middle.cos * cos - middle.sin * sin, sin: middle.sin * cos + middle.cos * sin }
+}
+
+// A place on the edge.
+data Spot { x: F64, y: F64 }
+
+inline fn Direction.spot_at(self, distance: F64) -> Spot {
+  Spot { x: distance * @cos, y: distance * @sin }
+}
+
+// A wafer whose center is at (x, y), and whose radius is `growth` more than the nominal one.
+data Circle { x: F64, y: F64, growth: F64, nominal: F64 }
+
+inline fn Circle.radius(self) -> F64 { @nominal + @growth }
+
+inline fn Circle.along(self, to: Direction) -> F64 { @x * to.cos + @y * to.sin }
+inline fn Circle.across(self, to: Direction) -> F64 { @y * to.cos - @x * to.sin }
+
+// How far a spot is inside the circle.
+inline fn Circle.depth_of(self, spot: Spot) -> F64 {
+  (x, y) = (spot.x - @x, spot.y - @y)
+  @radius() - (x * x + y * y).sqrt()
+}
+
+// How far a ray from the axis runs before it meets the circle.
+inline fn Circle.reach(self, to: Direction) -> F64 {
+  @along(to) + (@radius() * @radius() - @across(to) * @across(to)).sqrt()
+}
+
+// How far the edge falls short of the sinusoid, where the ray misses the wafer's center. These are
+// the first two terms of r - sqrt(r² - across²).
+inline fn Circle.sag(self, to: Direction) -> F64 {
+  share = @across(to) * (1.0 / @nominal)
+  squared = share * share
+  @nominal * squared * (0.5 + 0.125 * squared)
+}
+
+// The sample that a perfect wafer would give, and how fast that changes for each radian.
+inline fn Circle.sample(self, to: Direction) -> F64 { @growth + @along(to) - @sag(to) }
+
+inline fn Circle.slope(self, to: Direction) -> F64 {
+  @across(to) * (1.0 + @along(to) * (1.0 / @nominal))
+}
+
+// The axis and the wafer's center see the notch in directions that differ by up to some degrees.
+fn Circle.direction_from_center(self, from_axis: F64, notch_depth: F64) -> Angle {
+  to = Direction.of(from_axis * degree)
+  distance = @nominal + @sample(to) - notch_depth / 3.0  // This is to the V's centroid.
+  angle_toward(distance * to.cos - @x, distance * to.sin - @y)
+}
+
+inline fn Circle.check_limits(self, shape: Shape) fails Flaw {
+  if @x.hypot(@y) > F64(shape.max_offset) { fail :too_far_off }
+  if @growth.abs() > F64(shape.radius_tolerance) { fail :wrong_size }
+}
