@@ -14,7 +14,7 @@ part centering/flats, centering/outline
 part centering/flaws
 
 import math { tau }
-import ./profile { Profile, Sector, Strips, sector_count }
+import ./profile { Profile, Sector, Strips, highest_sample, lowest_sample, sector_count }
 
 // In thousandths of a degree, counterclockwise from the x axis.
 pub type Angle = Int where 0 <= it < 360_000

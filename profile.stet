@@ -6,6 +6,10 @@ pub module
 // How far the wafer's edge is beyond its nominal radius, in micrometers from the chuck's axis.
 pub type Sample = i16
 
+// The ends of the sensor's range, which it also reads for an edge that's beyond them.
+internal const lowest_sample: Sample = -32_768
+internal const highest_sample: Sample = 32_767
+
 // The samples in one turn, which the chuck's 32-bit encoder spaces evenly. With fewer than four in
 // a degree, a standard notch could fall between two of them.
 pub type SampleCount = Int where 1_440 <= it < 1 << 32

@@ -7,7 +7,7 @@ import random
 import ./cassette { Height, Layout, Sweep }
 import ./centering { Offset }
 import ./disk { Disk }
-import ./profile { Sample }
+import ./profile { Sample, highest_sample, lowest_sample }
 import ./robot { Command, Holder, Level, Robot, Station }
 
 // A wafer that's `across` a slot has its lower side there, and its upper side `climb` slots higher.
@@ -265,10 +265,10 @@ fn place_in(station: Station) -> Place {
 
 // Like a real sensor, this reads the end of its range if the edge is beyond it, or isn't there.
 fn Simulator.sample(edit self, on_chuck: Disk?, k: Int) -> Sample {
-  disk = on_chuck else return -32_768
+  disk = on_chuck else return lowest_sample
   distance = disk.edge_distance(F64(k) * 360.0 / F64(@spin.count))
   reading = distance - @nominal_radius + @edge_noise * @rng.normal()
-  Sample(reading.round().to_int_clamped(-32_768, 32_767))
+  Sample(reading.round().to_int_clamped(lowest_sample, highest_sample))
 }
 
 fn Simulator.latch(edit self, from: Height, to: Height) -> Sweep {

@@ -104,15 +104,10 @@ fn fit_with_flats(profile: Profile, shape: Shape, flats: Flats) -> Fit fails Fla
   spots = spots_of(profile, F64(shape.radius))
   rough = rough_circle(spots, shape)
   outline = trace_outline(profile, spots, rough, shape)
-  if not outline.is_followed(profile, shape) {
-    // A bad edge has no sure center or size. But a sound one looks bad if it leaves the sensor's
-    // range, and the rest of it then shows why.
-    if leaves_the_range(profile) { rough.check_limits(shape) }
-    fail :bad_edge
-  }
+  if not outline.is_followed(profile, shape) { fail flaw_behind_bad_outline(profile, rough, shape) }
 
   circle = outline.circle
-  circle.check_limits(shape)
+  if shape.limit_broken_by(circle) is some(limit) { fail limit }
   if outline.are_flats_crowded() { fail :bad_edge }
   (primary, secondary) = flats.identify(outline.cut(0), outline.cut(1))
   if not flats.expected.allows(secondary) { fail :wrong_kind }

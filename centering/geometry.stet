@@ -82,15 +82,3 @@ inline fn Circle.sample(self, to: Direction) -> F64 { @growth + @along(to) - @sa
 inline fn Circle.slope(self, to: Direction) -> F64 {
   @across(to) * (1.0 + @along(to) * (1.0 / @nominal))
 }
-
-// The axis and the wafer's center see the notch in directions that differ by up to some degrees.
-fn Circle.direction_from_center(self, from_axis: F64, notch_depth: F64) -> Angle {
-  to = Direction.of(from_axis * degree)
-  distance = @nominal + @sample(to) - notch_depth / 3.0  // This is to the V's centroid.
-  angle_toward(distance * to.cos - @x, distance * to.sin - @y)
-}
-
-inline fn Circle.check_limits(self, shape: Shape) fails Flaw {
-  if @x.hypot(@y) > F64(shape.max_offset) { fail :too_far_off }
-  if @growth.abs() > F64(shape.radius_tolerance) { fail :wrong_size }
-}

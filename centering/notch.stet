@@ -52,8 +52,11 @@ fn fit_notched(profile: Profile, shape: Shape) -> Fit fails Flaw {
   points = points_of(profile)
   window = find_notch(points, shape)
   circle = fit_circle(points, window, F64(shape.radius))
-  circle.check_limits(shape) catch flaw { fail confirmed(flaw, profile, window, shape) }
+  if shape.limit_broken_by(circle) is some(limit) {
+    fail flaw_behind_limit(limit, profile, window, shape)
+  }
 
+  // A chip or a speck outside the window would spoil the fit, and could be taken for the notch.
   edge = Edge { profile, points, circle, shape }
   for sector in window.last() + 1..window.first() + sector_count {
     invariant every at in 0..sector_count {
@@ -63,14 +66,13 @@ fn fit_notched(profile: Profile, shape: Shape) -> Fit fails Flaw {
       if is_checked { is_on(circle, shape, profile.sectors[at], points[at]) }
     }
 
-    edge.check(sector)
+    if not edge.is_round(sector) { fail :bad_edge }
   }
 
   // A chip in the window would be measured as part of the notch, and turn it.
   width = edge.measure_dip(window)
   notch = edge.measure_notch(window) catch :no_notch {
-    // Damage can hide a notch, as a speck does by making up for what's missing.
-    fail if edge.is_damaged_in(window, width) { Flaw.bad_edge } else { Flaw.no_notch }
+    fail flaw_behind_missing_notch(edge, window, width)
   }
 
   if width > edge.widest_notch(notch) { fail :bad_edge }
@@ -80,7 +82,7 @@ fn fit_notched(profile: Profile, shape: Shape) -> Fit fails Flaw {
 
   Fit {
     offset: Offset { x: i32(rounded(circle.x)), y: i32(rounded(circle.y)) },
-    notch: circle.direction_from_center(notch, F64(shape.notch_depth)),
+    notch: edge.notch_from_center(notch),
     radius: shape.radius + rounded(circle.growth),
   }
 }
@@ -205,12 +207,7 @@ fn fit_sinusoid(points: Points, window: Window, guess: Circle) -> Circle {
 // A measured edge, beside the circle that was fitted to it.
 data Edge { profile: read Profile, points: read Points, circle: Circle, shape: Shape }
 
-// Refuses a sector that has a sample off the circle, since a chip or a speck would spoil the fit,
-// and could be taken for the notch.
-inline fn Edge.check(self, at: Int, allowed_depth: F64 = 0.0) fails Flaw {
-  if not @is_round(at, allowed_depth) { fail :bad_edge }
-}
-
+// Whether all of a sector's samples are on the circle, or no more than this much further inside it.
 inline fn Edge.is_round(self, at: Int, allowed_depth: F64 = 0.0) -> Bool {
   claim if allowed_depth == 0.0 {
     result == is_on(@circle, @shape, @profile.sectors[wrapped(at)], @points[wrapped(at)])
@@ -222,6 +219,17 @@ inline fn Edge.is_round(self, at: Int, allowed_depth: F64 = 0.0) -> Bool {
   not (F64(sector.highest) > rim + slack or F64(sector.lowest) < rim - slack - allowed_depth)
 }
 
+// Whether the window is round, but for a dip in the sectors from `first` to `last` that's no deeper
+// than a notch may be.
+inline fn Edge.is_round_but_for_notch(self, window: Window, first: Int, last: Int) -> Bool {
+  for at in window.first()..=window.last() {
+    allowed_depth = if first <= at <= last { 2.0 * F64(@shape.notch_depth) } else { 0.0 }
+    if not @is_round(at, allowed_depth) { return false }
+  }
+
+  true
+}
+
 // Returns the direction of the notch from the chuck's axis, in degrees. It's measured twice, the
 // second time without the sectors that the first showed to hold nothing but noise.
 fn Edge.measure_notch(self, window: Window) -> F64 fails Flaw {
@@ -229,10 +237,7 @@ fn Edge.measure_notch(self, window: Window) -> F64 fails Flaw {
   half_width = @shape.notch_degrees() / 2.0
   first = max(window.first(), rounded((rough - half_width).floor()))
   last = min(window.last(), rounded((rough + half_width).floor()))
-  for at in window.first()..=window.last() {
-    @check(at, if first <= at <= last { 2.0 * F64(@shape.notch_depth) } else { 0.0 })
-  }
-
+  if not @is_round_but_for_notch(window, first, last) { fail :bad_edge }
   @centroid(window, first, last)
 }
 
@@ -352,4 +357,13 @@ fn Edge.dips(self, strips: Strips, strip: Strip) -> Bool {
 fn Edge.excess(self, at: Int) -> F64 {
   point = @points[wrapped(at)]
   point.mean - @circle.sample(point.direction)
+}
+
+// The axis and the wafer's center see the notch in directions that differ by up to some degrees.
+fn Edge.notch_from_center(self, from_axis: F64) -> Angle {
+  to = Direction.of(from_axis * degree)
+
+  // This is to the V's centroid.
+  distance = @circle.nominal + @circle.sample(to) - F64(@shape.notch_depth) / 3.0
+  angle_toward(distance * to.cos - @circle.x, distance * to.sin - @circle.y)
 }
