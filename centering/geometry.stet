@@ -30,16 +30,29 @@ fn Direction.of(radians: F64) -> Direction { Direction { cos: radians.cos(), sin
 
 inline fn Direction.dot(self, other: Direction) -> F64 { @cos * other.cos + @sin * other.sin }
 
+inline fn Direction.turned(self, turn: Direction) -> Direction {
+  Direction { cos: @cos * turn.cos - @sin * turn.sin, sin: @sin * turn.cos + @cos * turn.sin }
+}
+
 const sector_middles: List<Direction> =
   List.filled_by(sector_count, sector => Direction.of((F64(sector) + 0.5) * degree))
 
 // The direction of one of a sector's samples. It's within half a degree of the sector's middle, so
-// a short series does in place of sin and cos.
+// a short series turns the one into the other, with no call of sin or cos.
 inline fn ray(profile: Profile, sector: Int, sample: F64) -> Direction {
   slip = sample * (tau / F64(profile.sample_count)) - (F64(sector) + 0.5) * degree
-  (cos, sin) = (1.0 - 0.5 * slip * slip, slip - slip * slip * slip * (1.0 / 6.0))
-  middle = sector_middles[sector]
-  Direction { cos: middle.cos * cos - middle.sin * sin, sin: middle.sin * cos + middle.cos * sin }
+  turn = Direction { cos: 1.0 - 0.5 * slip * slip, sin: slip - slip * slip * slip * (1.0 / 6.0) }
+  sector_middles[sector].turned(turn)
+}
+
+// The direction of the middle of a sector's samples, from `start` up to `end`. That's within a
+// quarter of a degree of the sector's middle, so this series has a term fewer than `ray`'s. They're
+// kept apart because the longer one would slow every notched fit, and swapping either for the other
+// changes the last bits of a fit, which can tip an answer as it's rounded.
+inline fn middle_ray(profile: Profile, sector: Int, start: Int, end: Int) -> Direction {
+  slip =
+    F64(start + end - 1) * (0.5 * tau / F64(profile.sample_count)) - (F64(sector) + 0.5) * degree
+  sector_middles[sector].turned(Direction { cos: 1.0 - 0.5 * slip * slip, sin: slip })
 }
 
 // A place on the edge.

@@ -102,20 +102,8 @@ fn points_of(profile: Profile) -> Points {
 
 inline fn point_of(profile: Profile, sector: Int) -> Point {
   (start, end) = (profile.start_of(sector), profile.start_of(sector + 1))
-
-  // The samples' middle is within a quarter of a degree of the sector's, so a short series turns
-  // the one into the other, with no call of sin or cos.
-  slip =
-    F64(start + end - 1) * (0.5 * tau / F64(profile.sample_count)) - (F64(sector) + 0.5) * degree
-  slip_cos = 1.0 - 0.5 * slip * slip
-  middle = sector_middles[sector]
-  Point {
-    mean: F64(profile.sectors[sector].sum) / F64(end - start),
-    direction: Direction {
-      cos: middle.cos * slip_cos - middle.sin * slip,
-      sin: middle.sin * slip_cos + middle.cos * slip,
-    },
-  }
+  direction = middle_ray(profile, sector, start, end)
+  Point { mean: F64(profile.sectors[sector].sum) / F64(end - start), direction }
 }
 
 // The sectors that may hold notch samples: `middle`, and `reach` more on each side of it.
