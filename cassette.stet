@@ -86,11 +86,11 @@ pub fn Layout.shadows(self, sweep: Sweep) -> List<Shadow> fails BadSweep {
   List.filled_by(edges.size / 2, i => Shadow { bottom: edges[2 * i], top: edges[2 * i + 1] })
 }
 
-// The sweep takes in every shadow that's close to a slot. A slant can block a slot from further
-// off, but its shadow is between its sides, and so inside the cassette.
+// The sweep takes in every shadow that blocks a slot with any beam. A slant can block a slot from
+// further off, but its shadow is between its sides, and so inside the cassette.
 pub fn Layout.sweep_start(self) -> Height {
   claim every shadow: Shadow {
-    if is_close(self, shadow, 0) { shadow.top > result }
+    if blocks_with_any_beam(self, shadow, 0) { shadow.top > result }
   }
 
   Height(@floor(0))
@@ -98,7 +98,7 @@ pub fn Layout.sweep_start(self) -> Height {
 
 pub fn Layout.sweep_end(self) -> Height {
   claim every shadow: Shadow {
-    if is_close(self, shadow, @slot_count - 1) { shadow.bottom < result }
+    if blocks_with_any_beam(self, shadow, @slot_count - 1) { shadow.bottom < result }
   }
 
   Height(@ceiling(@slot_count - 1))
@@ -115,19 +115,19 @@ fn Layout.floor(self, slot: Int) -> Int {
 fn Layout.ceiling(self, slot: Int) -> Int { @seat(slot + 1) - @seat_tolerance }
 
 inline fn Layout.is_in_the_way(self, shadow: Shadow, slot: Int) -> Bool {
-  claim result == intrudes(self, shadow, slot)
+  claim result == is_in_the_way(self, shadow, slot)
 
   (shadow.top > @floor(slot) and shadow.bottom < @ceiling(slot))
-    or @may_slant_through(shadow, slot - 1)
-    or @may_slant_through(shadow, slot + 1)
-    or (@is_between_sides(shadow, slot) and (@is_thick(shadow) or @is_slanted(shadow)))
+    or @could_slant_through(shadow, slot - 1)
+    or @could_slant_through(shadow, slot + 1)
+    or (@is_between_sides(shadow, slot) and (@is_thick(shadow) or @is_slant(shadow)))
 }
 
 // A shadow this thick could hide a wafer that climbs a whole pitch. That wafer may rest on another,
 // so where the shadow lies proves nothing. If it passes for a pair or a stack, it's recorded as
 // that, but the arm has to stay clear of both.
 fn Layout.is_thick(self, shadow: Shadow) -> Bool {
-  claim result == could_be_steep(self, shadow)
+  claim result == is_thick(self, shadow)
 
   shadow.size() > @thickness + @thickness_tolerance
     and 100 * (shadow.size() - @thinnest()) >= @beam_span * @pitch
@@ -137,7 +137,7 @@ fn Layout.is_thick(self, shadow: Shadow) -> Bool {
 // thinnest wafer would be the steepest, and reach the furthest both ways. A slot takes in half a
 // pitch on each side of its seat, ends included, so that a tie goes to the outer slot.
 inline fn Layout.is_between_sides(self, shadow: Shadow, slot: Int) -> Bool {
-  claim result == spans(self, shadow, slot)
+  claim result == is_between_sides(self, shadow, slot)
 
   twice_to_middle = (Int(shadow.bottom) + shadow.top - @thinnest() - 2 * @seat(slot)).abs()
   @beam_span * (twice_to_middle - @pitch) <= 100 * (shadow.size() - @thinnest())
@@ -145,8 +145,8 @@ inline fn Layout.is_between_sides(self, shadow: Shadow, slot: Int) -> Bool {
 
 // The beam only crosses part of a wafer. So one that has its sides in the slots below and above
 // this one casts a thick shadow around this seat, which needn't reach either of them.
-fn Layout.may_slant_through(self, shadow: Shadow, slot: Int) -> Bool {
-  if not @is_thicker_than_a_pair(shadow) or not 0 <= slot < @slot_count { return false }
+fn Layout.could_slant_through(self, shadow: Shadow, slot: Int) -> Bool {
+  if not @is_more_than_a_pair(shadow) or not 0 <= slot < @slot_count { return false }
 
   rise = Int(shadow.bottom) - @seat(slot)
   twice_off_center = (2 * rise + shadow.size() - @thickness).abs()
@@ -163,18 +163,21 @@ pub fn Layout.read_slot(self, shadows: [Shadow], slot: Int) -> Reading {
   require 0 <= slot < @slot_count
 
   // A slot is only usable if its space is clear, or has nothing but one wafer that lies flat.
-  spec seen = shadows.filter(shadow => intrudes(self, shadow, slot))
+  spec seen = shadows.filter(shadow => is_in_the_way(self, shadow, slot))
   claim (result.slot is :empty) == (seen.size == 0)
   claim (result.slot is :single) == (seen.size == 1 and lies_flat(self, seen[0], slot))
 
   // Whatever the tolerances, the two things that would break wafers always block the slot.
-  claim if shadows.any(shadow => is_pair(self, shadow, slot)) { result.slot.is_blocked() }
-  claim if shadows.any(shadow => is_across(self, shadow, slot)) { result.slot.is_blocked() }
+  claim if shadows.any(shadow => is_seated_stack(self, shadow, slot)) { result.slot.is_blocked() }
+  claim if shadows.any(shadow => covers_halfway_to_a_neighbor(self, shadow, slot)) {
+    result.slot.is_blocked()
+  }
 
   // So does a wafer that could have a side in it and slant right through the next slot, however far
   // from this one its shadow ends.
   claim every middle in 0..@slot_count {
-    if (slot - middle).abs() <= 1 and shadows.any(shadow => is_through(self, shadow, middle)) {
+    if (slot - middle).abs() <= 1
+        and shadows.any(shadow => could_slant_through(self, shadow, middle)) {
       result.slot.is_blocked()
     }
   }
@@ -204,7 +207,9 @@ pub fn Layout.read_slot(self, shadows: [Shadow], slot: Int) -> Reading {
 
   near = shadows.filter(shadow => @is_in_the_way(shadow, slot))
   if near.is_empty() { return Reading { slot: :empty, wafer_count: 0 } }
-  if near.size == 1 and @is_flat(near[0], slot) { return Reading { slot: :single, wafer_count: 1 } }
+  if near.size == 1 and @lies_flat(near[0], slot) {
+    return Reading { slot: :single, wafer_count: 1 }
+  }
 
   wafer_count = near.sum(shadow => @wafers_for(shadow, slot))
   prove wafer_count == near.sum(shadow => share(self, shadow, slot)) by {
@@ -217,16 +222,16 @@ pub fn Layout.read_slot(self, shadows: [Shadow], slot: Int) -> Reading {
     if is_pair_in(self, shadow, slot) { seen.has(shadow) }
   }
 
-  if near.any(shadow => @is_slanted(shadow)) { return Reading { slot: :slanted, wafer_count } }
+  if near.any(shadow => @is_slant(shadow)) { return Reading { slot: :slanted, wafer_count } }
   Reading { slot: if wafer_count >= 2 { :doubled } else { :unclear }, wafer_count }
 }
 
 // How many of a shadow's wafers are counted in a slot that it's in the way of.
 fn Layout.wafers_for(self, shadow: Shadow, slot: Int) -> Int {
-  proved require 0 <= slot < @slot_count and intrudes(self, shadow, slot)
+  proved require 0 <= slot < @slot_count and is_in_the_way(self, shadow, slot)
   claim result == share(self, shadow, slot) by { neighbors_decide(self, shadow, slot) }
 
-  is_own = if @is_slanted(shadow) {
+  is_own = if @is_slant(shadow) {
     slot == 0 or not @is_in_the_way(shadow, slot - 1)
   } else {
     @has_nearest_seat(slot, shadow.bottom)
@@ -250,28 +255,28 @@ fn Layout.underside_at_middle(self, shadow: Shadow) -> Int {
   Int(shadow.bottom) + (shadow.size() - @thickness) / 2
 }
 
-fn Layout.is_thicker_than_a_pair(self, shadow: Shadow) -> Bool {
+fn Layout.is_more_than_a_pair(self, shadow: Shadow) -> Bool {
   shadow.size() > 2 * (@thickness + @thickness_tolerance)
 }
 
-fn Layout.is_flat(self, shadow: Shadow, slot: Int) -> Bool {
+fn Layout.lies_flat(self, shadow: Shadow, slot: Int) -> Bool {
   (Int(shadow.bottom) - @seat(slot)).abs() <= @seat_tolerance
     and (shadow.size() - @thickness).abs() <= @thickness_tolerance
 }
 
 // A wafer with its sides in different slots casts a shadow that's between seats, or too thick for a
 // pair, or both. A tall stack is too thick as well, but it starts at a seat.
-fn Layout.is_slanted(self, shadow: Shadow) -> Bool {
+fn Layout.is_slant(self, shadow: Shadow) -> Bool {
   claim result == is_slant(self, shadow)
 
   if shadow.size() < @thinnest() { return false }
 
   // Where the seats are close together, even a seated pair can reach a quarter of the way up.
   is_seated = @distance_to_a_seat(shadow.bottom) <= @seat_tolerance
-  if is_seated and not @is_thicker_than_a_pair(shadow) { return false }
+  if is_seated and not @is_more_than_a_pair(shadow) { return false }
 
   @distance_to_a_seat(@underside_at_middle(shadow)) * 4 >= @pitch
-    or (@is_thicker_than_a_pair(shadow) and not is_seated)
+    or (@is_more_than_a_pair(shadow) and not is_seated)
     or shadow.size() >= @pitch
 }
 
@@ -290,7 +295,7 @@ fn Layout.distance_to_a_seat(self, height: Int) -> Int {
 fn Layout.wafers_in(self, shadow: Shadow) -> Int {
   claim if is_slant(self, shadow) { result == 1 } else { is_best_count(self, shadow, result) }
 
-  if @is_slanted(shadow) { return 1 }
+  if @is_slant(shadow) { return 1 }
   nearest = (shadow.size() + @thickness / 2) / @thickness
 
   // The tolerances add up, so a stack of thin wafers can be nearer in size to one with a wafer

@@ -48,12 +48,12 @@ proof fn pair_adds_two(layout: Layout, shadows: [Shadow], slot: Int) {
 proof fn only_intruders_count(layout: Layout, shadows: [Shadow], slot: Int) {
   require 0 <= slot < layout.slot_count and shadows.all(shadow => is_swept(layout, shadow))
 
-  spec seen = shadows.filter(shadow => intrudes(layout, shadow, slot))
+  spec seen = shadows.filter(shadow => is_in_the_way(layout, shadow, slot))
   claim shadows.sum(shadow => share(layout, shadow, slot))
     == seen.sum(shadow => share(layout, shadow, slot))
 
   prove every shadow in shadows {
-    intrudes(layout, shadow, slot) or share(layout, shadow, slot) == 0
+    is_in_the_way(layout, shadow, slot) or share(layout, shadow, slot) == 0
   } by {
     neighbors_decide(layout, shadow, slot)
   }
@@ -65,9 +65,10 @@ proof fn neighbors_decide(layout: Layout, shadow: Shadow, slot: Int) {
 
   claim is_nearest(layout, shadow, slot) == layout.has_nearest_seat(slot, shadow.bottom)
   claim is_lowest_blocked(layout, shadow, slot)
-    == (intrudes(layout, shadow, slot) and (slot == 0 or not intrudes(layout, shadow, slot - 1)))
+    == (is_in_the_way(layout, shadow, slot)
+      and (slot == 0 or not is_in_the_way(layout, shadow, slot - 1)))
   claim if lies_flat(layout, shadow, slot) { share(layout, shadow, slot) == 1 }
-  claim if is_swept(layout, shadow) and not intrudes(layout, shadow, slot) {
+  claim if is_swept(layout, shadow) and not is_in_the_way(layout, shadow, slot) {
     share(layout, shadow, slot) == 0
   }
 

@@ -42,7 +42,7 @@ pub proof fn slant_blocks_from_side_to_side(
   highest: Int,
 ) {
   require shadows.has(shadow) and is_swept(layout, shadow)
-  require is_slant(layout, shadow) or could_be_steep(layout, shadow)
+  require is_slant(layout, shadow) or is_thick(layout, shadow)
   require could_cast(layout, wafer, shadow)
   require holds(layout, lowest, wafer.lower) and holds(layout, highest, wafer.upper)
 
@@ -52,7 +52,7 @@ pub proof fn slant_blocks_from_side_to_side(
     }
   }
 
-  prove every slot in lowest..=highest { intrudes(layout, shadow, slot) } by {
+  prove every slot in lowest..=highest { is_in_the_way(layout, shadow, slot) } by {
     prove slot == layout.slot_count - 1
         or 2 * wafer.lower <= 2 * seat_of(layout, slot) + layout.pitch by {
       prove seat_of(layout, lowest + 1) == seat_of(layout, lowest) + layout.pitch
@@ -90,7 +90,7 @@ pub proof fn no_slant_is_entered(
 
   shadow_shows_a_slant(layout, shadow, wafer, lowest, highest)
   prove every slot in lowest..=highest {
-    intrudes(layout, shadow, slot) and not lies_flat(layout, shadow, slot)
+    is_in_the_way(layout, shadow, slot) and not lies_flat(layout, shadow, slot)
   } by {
     sides_are_spanned(layout, shadow, wafer, slot)
   }
@@ -127,7 +127,7 @@ pub proof fn no_slant_is_entered_whatever_it_rests_on(
   }
 
   prove every slot in lowest..=highest {
-    intrudes(layout, shadow, slot) and not lies_flat(layout, shadow, slot)
+    is_in_the_way(layout, shadow, slot) and not lies_flat(layout, shadow, slot)
   } by {
     sides_are_spanned(layout, shadow, wafer, slot)
   }
@@ -148,7 +148,7 @@ pub proof fn cross_slotted_is_slant(layout: Layout, shadow: Shadow, lower: Int) 
   require is_cross_slotted(layout, shadow, lower)
 
   claim is_slant(layout, shadow)
-  claim intrudes(layout, shadow, lower) and intrudes(layout, shadow, lower + 1)
+  claim is_in_the_way(layout, shadow, lower) and is_in_the_way(layout, shadow, lower + 1)
 }
 
 // A wafer that's thicker than the thinnest, or less steep than the shadow allows, reaches less far.
@@ -158,7 +158,7 @@ proof fn sides_are_spanned(layout: Layout, shadow: Shadow, wafer: Slant, slot: I
   claim if 2 * wafer.lower - layout.pitch
       <= 2 * seat_of(layout, slot)
       <= 2 * wafer.upper + layout.pitch {
-    spans(layout, shadow, slot)
+    is_between_sides(layout, shadow, slot)
   }
 }
 
@@ -177,7 +177,7 @@ proof fn shadow_shows_a_slant(
 
   spec middle = lowest + (highest - lowest) / 2
   claim if (highest - lowest) % 2 == 0 {
-    could_be_steep(layout, shadow)
+    is_thick(layout, shadow)
   } else {
     is_slant(layout, shadow)
   }

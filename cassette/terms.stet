@@ -1,5 +1,6 @@
 // The terms that the map's claims are stated in. They only take from the code what its own claims
-// pin down, so one slip can't change both.
+// pin down, so one slip can't change both. A term with the name of one of Layout's methods is
+// that method's rule, stated a second time on purpose.
 
 part of cassette
 
@@ -12,19 +13,20 @@ spec fn is_swept(layout: Layout, shadow: Shadow) -> Bool {
 // Which slots a shadow is in the way of.
 
 // The shadow is in the space that the arm needs, or the wafer that cast it could be.
-spec fn intrudes(layout: Layout, shadow: Shadow, slot: Int) -> Bool {
-  is_close(layout, shadow, slot)
-    or (spans(layout, shadow, slot)
-      and (is_slant(layout, shadow) or could_be_steep(layout, shadow)))
+spec fn is_in_the_way(layout: Layout, shadow: Shadow, slot: Int) -> Bool {
+  blocks_with_any_beam(layout, shadow, slot)
+    or (is_between_sides(layout, shadow, slot)
+      and (is_slant(layout, shadow) or is_thick(layout, shadow)))
 }
 
-// The shadow is near enough to block the slot, whatever the beam's span.
-spec fn is_close(layout: Layout, shadow: Shadow, slot: Int) -> Bool {
+// The shadow is in the way for a reason that doesn't depend on the beam's span.
+spec fn blocks_with_any_beam(layout: Layout, shadow: Shadow, slot: Int) -> Bool {
   overlaps(layout, shadow, slot)
-    or is_through(layout, shadow, slot - 1)
-    or is_through(layout, shadow, slot + 1)
+    or could_slant_through(layout, shadow, slot - 1)
+    or could_slant_through(layout, shadow, slot + 1)
 }
 
+// The shadow is in the gap below the slot, the slot itself or the gap above.
 spec fn overlaps(layout: Layout, shadow: Shadow, slot: Int) -> Bool {
   thickest_pair = 2 * (layout.thickness + layout.thickness_tolerance)
   shadow.top > seat_of(layout, slot) - layout.pitch + layout.seat_tolerance + thickest_pair
@@ -34,7 +36,7 @@ spec fn overlaps(layout: Layout, shadow: Shadow, slot: Int) -> Bool {
 // The shadow could be the middle part of a wafer that has one side in the slot below this one, and
 // one in the slot above. It's too thick for a pair, and is centered where a seated wafer would be.
 // Unless it rests on the seat, as a stack does, that may be out by up to a quarter of the pitch.
-spec fn is_through(layout: Layout, shadow: Shadow, slot: Int) -> Bool {
+spec fn could_slant_through(layout: Layout, shadow: Shadow, slot: Int) -> Bool {
   seat = seat_of(layout, slot)
   twice_off = (shadow.bottom + shadow.top - 2 * seat - layout.thickness).abs()
   rests_on_seat = (shadow.bottom - seat).abs() <= layout.seat_tolerance
@@ -46,7 +48,7 @@ spec fn is_through(layout: Layout, shadow: Shadow, slot: Int) -> Bool {
 
 // The sides of the thinnest wafer that could cast the shadow come within half a pitch of this
 // slot's seat, or pass it. Heights are scaled here, so that no fraction is lost.
-spec fn spans(layout: Layout, shadow: Shadow, slot: Int) -> Bool {
+spec fn is_between_sides(layout: Layout, shadow: Shadow, slot: Int) -> Bool {
   opaque
   thinnest = layout.thickness - layout.thickness_tolerance
   scale = 2 * layout.beam_span
@@ -82,7 +84,7 @@ spec fn is_slant(layout: Layout, shadow: Shadow) -> Bool {
 
 // The shadow is thicker than any one wafer, and has room for the thinnest with the beam's share of
 // the pitch.
-spec fn could_be_steep(layout: Layout, shadow: Shadow) -> Bool {
+spec fn is_thick(layout: Layout, shadow: Shadow) -> Bool {
   size = shadow.top - shadow.bottom
   size - layout.thickness > layout.thickness_tolerance
     and 100 * size
@@ -91,7 +93,7 @@ spec fn could_be_steep(layout: Layout, shadow: Shadow) -> Bool {
 
 // The shadow covers the middle of a wafer that has one side in this slot and one in the next, above
 // or below. Heights are doubled here, so that no half is lost.
-spec fn is_across(layout: Layout, shadow: Shadow, slot: Int) -> Bool {
+spec fn covers_halfway_to_a_neighbor(layout: Layout, shadow: Shadow, slot: Int) -> Bool {
   middle = 2 * seat_of(layout, slot) + layout.thickness
   2 * shadow.bottom <= middle + layout.pitch <= 2 * shadow.top
     or 2 * shadow.bottom <= middle - layout.pitch <= 2 * shadow.top
@@ -105,23 +107,25 @@ spec fn lies_flat(layout: Layout, shadow: Shadow, slot: Int) -> Bool {
 }
 
 // The shadow rests on this slot's seat, and is at least as thick as two of the thinnest wafers.
-spec fn is_pair(layout: Layout, shadow: Shadow, slot: Int) -> Bool {
+spec fn is_seated_stack(layout: Layout, shadow: Shadow, slot: Int) -> Bool {
   -layout.seat_tolerance <= shadow.bottom - seat_of(layout, slot) <= layout.seat_tolerance
     and shadow.top - shadow.bottom >= 2 * (layout.thickness - layout.thickness_tolerance)
 }
 
+// The shadow is as thick as one wafer, and is near this slot's seat.
 spec fn is_wafer_in(layout: Layout, shadow: Shadow, slot: Int) -> Bool {
-  could_be(layout, shadow, 1) and is_near(layout, shadow, slot)
+  could_be(layout, shadow, 1) and is_within_a_quarter_pitch(layout, shadow, slot)
 }
 
 // The shadow is as thick as two wafers, and is on this slot's seat or near it.
 spec fn is_pair_in(layout: Layout, shadow: Shadow, slot: Int) -> Bool {
-  could_be(layout, shadow, 2) and (is_pair(layout, shadow, slot) or is_near(layout, shadow, slot))
+  could_be(layout, shadow, 2)
+    and (is_seated_stack(layout, shadow, slot) or is_within_a_quarter_pitch(layout, shadow, slot))
 }
 
 // Both faces of the shadow are less than a quarter of the pitch above or below where one wafer's
 // would be on this slot's seat.
-spec fn is_near(layout: Layout, shadow: Shadow, slot: Int) -> Bool {
+spec fn is_within_a_quarter_pitch(layout: Layout, shadow: Shadow, slot: Int) -> Bool {
   4 * (shadow.bottom - seat_of(layout, slot)).abs() < layout.pitch
     and 4 * (shadow.top - layout.thickness - seat_of(layout, slot)).abs() < layout.pitch
 }
@@ -163,7 +167,8 @@ spec fn share(layout: Layout, shadow: Shadow, slot: Int) -> Int {
 }
 
 spec fn is_lowest_blocked(layout: Layout, shadow: Shadow, slot: Int) -> Bool {
-  intrudes(layout, shadow, slot) and every lower in 0..slot { not intrudes(layout, shadow, lower) }
+  is_in_the_way(layout, shadow, slot)
+    and every lower in 0..slot { not is_in_the_way(layout, shadow, lower) }
 }
 
 // No seat of the cassette is nearer to the shadow's underside, and no lower one is as near.
