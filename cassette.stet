@@ -1,5 +1,7 @@
 // Works out what each slot of a cassette holds, from the heights at which a rising beam was broken
 // and restored. Heights are in micrometers, and slots are numbered from 0 at the bottom.
+//
+// `shadows` pairs up a sweep's heights, and `read_slot` judges a slot by the shadows in its way.
 
 pub module
 
@@ -114,46 +116,6 @@ fn Layout.floor(self, slot: Int) -> Int {
 
 fn Layout.ceiling(self, slot: Int) -> Int { @seat(slot + 1) - @seat_tolerance }
 
-inline fn Layout.is_in_the_way(self, shadow: Shadow, slot: Int) -> Bool {
-  claim result == is_in_the_way(self, shadow, slot)
-
-  (shadow.top > @floor(slot) and shadow.bottom < @ceiling(slot))
-    or @could_slant_through(shadow, slot - 1)
-    or @could_slant_through(shadow, slot + 1)
-    or (@is_between_sides(shadow, slot) and (@is_thick(shadow) or @is_slant(shadow)))
-}
-
-// A shadow this thick could hide a wafer that climbs a whole pitch. That wafer may rest on another,
-// so where the shadow lies proves nothing. If it passes for a pair or a stack, it's recorded as
-// that, but the arm has to stay clear of both.
-fn Layout.is_thick(self, shadow: Shadow) -> Bool {
-  claim result == is_thick(self, shadow)
-
-  shadow.size() > @thickness + @thickness_tolerance
-    and 100 * (shadow.size() - @thinnest()) >= @beam_span * @pitch
-}
-
-// If one wafer cast the shadow, this slot could hold a side of it, or lie between its sides. The
-// thinnest wafer would be the steepest, and reach the furthest both ways. A slot takes in half a
-// pitch on each side of its seat, ends included, so that a tie goes to the outer slot.
-inline fn Layout.is_between_sides(self, shadow: Shadow, slot: Int) -> Bool {
-  claim result == is_between_sides(self, shadow, slot)
-
-  twice_to_middle = (Int(shadow.bottom) + shadow.top - @thinnest() - 2 * @seat(slot)).abs()
-  @beam_span * (twice_to_middle - @pitch) <= 100 * (shadow.size() - @thinnest())
-}
-
-// The beam only crosses part of a wafer. So one that has its sides in the slots below and above
-// this one casts a thick shadow around this seat, which needn't reach either of them.
-fn Layout.could_slant_through(self, shadow: Shadow, slot: Int) -> Bool {
-  if not @is_more_than_a_pair(shadow) or not 0 <= slot < @slot_count { return false }
-
-  rise = Int(shadow.bottom) - @seat(slot)
-  twice_off_center = (2 * rise + shadow.size() - @thickness).abs()
-  twice_off_center <= 2 * @seat_tolerance
-    or (rise.abs() > @seat_tolerance and 2 * twice_off_center < @pitch)
-}
-
 // What the beam showed of one slot. A slanted wafer is counted in the lowest slot that it blocks,
 // and any other in the slot whose seat is nearest to its shadow's underside.
 pub data Reading { slot: Slot, wafer_count: Size }
@@ -226,6 +188,116 @@ pub fn Layout.read_slot(self, shadows: [Shadow], slot: Int) -> Reading {
   Reading { slot: if wafer_count >= 2 { :doubled } else { :unclear }, wafer_count }
 }
 
+// Which slots a shadow is in the way of.
+
+// The beam only crosses the middle of a wafer, so a slant's sides can be far from its shadow.
+// That's why a shadow can be in the way of a slot that it doesn't overlap, for either of two
+// reasons.
+inline fn Layout.is_in_the_way(self, shadow: Shadow, slot: Int) -> Bool {
+  claim result == is_in_the_way(self, shadow, slot)
+
+  @overlaps(shadow, slot)
+    or @could_slant_through_a_neighbor(shadow, slot)
+    or @could_slant_over(shadow, slot)
+}
+
+inline fn Layout.overlaps(self, shadow: Shadow, slot: Int) -> Bool {
+  shadow.top > @floor(slot) and shadow.bottom < @ceiling(slot)
+}
+
+// This is the main rule for slants. It works out from `beam_span` how far the wafer could reach.
+inline fn Layout.could_slant_over(self, shadow: Shadow, slot: Int) -> Bool {
+  @is_between_sides(shadow, slot) and (@is_thick(shadow) or @is_slant(shadow))
+}
+
+// If one wafer cast the shadow, this slot could hold a side of it, or lie between its sides. The
+// thinnest wafer would be the steepest, and reach the furthest both ways. A slot takes in half a
+// pitch on each side of its seat, ends included, so that a tie goes to the outer slot.
+inline fn Layout.is_between_sides(self, shadow: Shadow, slot: Int) -> Bool {
+  claim result == is_between_sides(self, shadow, slot)
+
+  twice_to_middle = (Int(shadow.bottom) + shadow.top - @thinnest() - 2 * @seat(slot)).abs()
+  @beam_span * (twice_to_middle - @pitch) <= 100 * (shadow.size() - @thinnest())
+}
+
+// This rule doesn't go by `beam_span`, so it still helps if the beam is narrower than that says.
+// What it adds to the main rule is a shadow that's more than a pair and centered on a neighbor's
+// seat, but too thin to be thick, or to reach this slot by the beam's share. With the defaults, a
+// stack of three that sits 275 to 500 micrometers low is one.
+inline fn Layout.could_slant_through_a_neighbor(self, shadow: Shadow, slot: Int) -> Bool {
+  @could_slant_through(shadow, slot - 1) or @could_slant_through(shadow, slot + 1)
+}
+
+// A wafer that has its sides in the slots below and above this one casts a shadow that's centered
+// where a seated wafer's would be.
+fn Layout.could_slant_through(self, shadow: Shadow, slot: Int) -> Bool {
+  if not @is_more_than_a_pair(shadow) or not 0 <= slot < @slot_count { return false }
+
+  rise = Int(shadow.bottom) - @seat(slot)
+  twice_off_center = (2 * rise + shadow.size() - @thickness).abs()
+  twice_off_center <= 2 * @seat_tolerance
+    or (rise.abs() > @seat_tolerance and 2 * twice_off_center < @pitch)
+}
+
+// What a shadow could be.
+
+fn Shadow.size(self) -> Int { Int(@top) - @bottom }
+
+fn Layout.thinnest(self) -> Int { @thickness - @thickness_tolerance }
+
+fn Layout.lies_flat(self, shadow: Shadow, slot: Int) -> Bool {
+  (Int(shadow.bottom) - @seat(slot)).abs() <= @seat_tolerance
+    and (shadow.size() - @thickness).abs() <= @thickness_tolerance
+}
+
+fn Layout.is_more_than_a_pair(self, shadow: Shadow) -> Bool {
+  shadow.size() > 2 * (@thickness + @thickness_tolerance)
+}
+
+// A shadow this thick could hide a wafer that climbs a whole pitch. That wafer may rest on another,
+// so where the shadow lies proves nothing. If it passes for a pair or a stack, it's recorded as
+// that, but the arm has to stay clear of both.
+fn Layout.is_thick(self, shadow: Shadow) -> Bool {
+  claim result == is_thick(self, shadow)
+
+  shadow.size() > @thickness + @thickness_tolerance
+    and 100 * (shadow.size() - @thinnest()) >= @beam_span * @pitch
+}
+
+// A wafer with its sides in different slots casts a shadow that's between seats, or more than a
+// pair, or both. A tall stack is more than a pair as well, but it starts at a seat.
+fn Layout.is_slant(self, shadow: Shadow) -> Bool {
+  claim result == is_slant(self, shadow)
+
+  if shadow.size() < @thinnest() { return false }
+
+  // Where the seats are close together, even a seated pair can reach a quarter of the way up.
+  is_seated = @distance_to_a_seat(shadow.bottom) <= @seat_tolerance
+  if is_seated and not @is_more_than_a_pair(shadow) { return false }
+
+  @distance_to_a_seat(@underside_at_middle(shadow)) * 4 >= @pitch
+    or (@is_more_than_a_pair(shadow) and not is_seated)
+    or shadow.size() >= @pitch
+}
+
+// Where the underside of one wafer would be, if it were centered in the shadow.
+fn Layout.underside_at_middle(self, shadow: Shadow) -> Int {
+  Int(shadow.bottom) + (shadow.size() - @thickness) / 2
+}
+
+fn Layout.distance_to_a_seat(self, height: Int) -> Int {
+  claim every slot: Int { result <= (height - seat_of(self, slot)).abs() }
+  claim any slot: Int { result == (height - seat_of(self, slot)).abs() }
+
+  above = (height - @first_seat).floor_mod(@pitch)
+  spec below = (height - @first_seat).floor_div(@pitch)
+  prove height - seat_of(self, below) == above
+  prove seat_of(self, below + 1) - height == @pitch - above
+  min(above, @pitch - above)
+}
+
+// How many wafers a shadow counts as, and in which slot.
+
 // How many of a shadow's wafers are counted in a slot that it's in the way of.
 fn Layout.wafers_for(self, shadow: Shadow, slot: Int) -> Int {
   proved require 0 <= slot < @slot_count and is_in_the_way(self, shadow, slot)
@@ -244,51 +316,6 @@ fn Layout.wafers_for(self, shadow: Shadow, slot: Int) -> Int {
 fn Layout.has_nearest_seat(self, slot: Int, height: Height) -> Bool {
   rise = Int(height) - @seat(slot)
   (slot == 0 or 2 * rise > -@pitch) and (slot == @slot_count - 1 or 2 * rise <= @pitch)
-}
-
-fn Shadow.size(self) -> Int { Int(@top) - @bottom }
-
-fn Layout.thinnest(self) -> Int { @thickness - @thickness_tolerance }
-
-// Where the underside of one wafer would be, if it were centered in the shadow.
-fn Layout.underside_at_middle(self, shadow: Shadow) -> Int {
-  Int(shadow.bottom) + (shadow.size() - @thickness) / 2
-}
-
-fn Layout.is_more_than_a_pair(self, shadow: Shadow) -> Bool {
-  shadow.size() > 2 * (@thickness + @thickness_tolerance)
-}
-
-fn Layout.lies_flat(self, shadow: Shadow, slot: Int) -> Bool {
-  (Int(shadow.bottom) - @seat(slot)).abs() <= @seat_tolerance
-    and (shadow.size() - @thickness).abs() <= @thickness_tolerance
-}
-
-// A wafer with its sides in different slots casts a shadow that's between seats, or too thick for a
-// pair, or both. A tall stack is too thick as well, but it starts at a seat.
-fn Layout.is_slant(self, shadow: Shadow) -> Bool {
-  claim result == is_slant(self, shadow)
-
-  if shadow.size() < @thinnest() { return false }
-
-  // Where the seats are close together, even a seated pair can reach a quarter of the way up.
-  is_seated = @distance_to_a_seat(shadow.bottom) <= @seat_tolerance
-  if is_seated and not @is_more_than_a_pair(shadow) { return false }
-
-  @distance_to_a_seat(@underside_at_middle(shadow)) * 4 >= @pitch
-    or (@is_more_than_a_pair(shadow) and not is_seated)
-    or shadow.size() >= @pitch
-}
-
-fn Layout.distance_to_a_seat(self, height: Int) -> Int {
-  claim every slot: Int { result <= (height - seat_of(self, slot)).abs() }
-  claim any slot: Int { result == (height - seat_of(self, slot)).abs() }
-
-  above = (height - @first_seat).floor_mod(@pitch)
-  spec below = (height - @first_seat).floor_div(@pitch)
-  prove height - seat_of(self, below) == above
-  prove seat_of(self, below + 1) - height == @pitch - above
-  min(above, @pitch - above)
 }
 
 // A speck that's under half as thick as a wafer counts as none.

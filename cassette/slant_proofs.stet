@@ -1,4 +1,12 @@
-// Proves that a slanted wafer's slots are blocked.
+// Proves that a slanted wafer's slots are blocked, from one of its sides to the other. There are
+// three proofs of that. Each covers cases that the other two leave out.
+//
+// - `slant_blocks_from_side_to_side` holds in any cassette, wherever the wafer's sides are. But it
+//   assumes that the shadow is a slant or thick. Only this one says when a slot is `slanted`.
+// - `no_slant_is_entered` holds whatever the shadow is taken for. But it assumes that both sides
+//   are on their seats, and that the shadow is the wafer's alone.
+// - `no_slant_is_entered_whatever_it_rests_on` lets other wafers lift the sides and lengthen the
+//   shadow. But it assumes tighter tolerances than the second does.
 
 part of cassette
 

@@ -34,7 +34,7 @@ spec fn overlaps(layout: Layout, shadow: Shadow, slot: Int) -> Bool {
 }
 
 // The shadow could be the middle part of a wafer that has one side in the slot below this one, and
-// one in the slot above. It's too thick for a pair, and is centered where a seated wafer would be.
+// one in the slot above. It's more than a pair, and is centered where a seated wafer would be.
 // Unless it rests on the seat, as a stack does, that may be out by up to a quarter of the pitch.
 spec fn could_slant_through(layout: Layout, shadow: Shadow, slot: Int) -> Bool {
   seat = seat_of(layout, slot)
@@ -61,7 +61,7 @@ spec fn is_between_sides(layout: Layout, shadow: Shadow, slot: Int) -> Bool {
 // What a shadow could be.
 
 // A shadow is a slant if it could hide a wafer, can't be one or two on a seat, and is out of place
-// or too thick for a pair. The seats are taken to go on past both ends of the cassette.
+// or more than a pair. The seats are taken to go on past both ends of the cassette.
 spec fn is_slant(layout: Layout, shadow: Shadow) -> Bool {
   size = shadow.top - shadow.bottom
   thickest = layout.thickness + layout.thickness_tolerance
