@@ -5,6 +5,9 @@
 
 pub module
 
+// This file has the single moves, and the parts have `center_all` and `recover`.
+part wafer/batch, wafer/batch_terms, wafer/recovery
+
 import ./cassette { BadSweep, Layout, Shadow, Slot }
 import ./centering { Angle, Correction, Flaw, Offset, Shape }
 import ./interlocks { is_bare, is_cleared, is_parked, is_safe }
@@ -48,32 +51,6 @@ Refusal is Shown {
       :not_halted => "no wafer's location is uncertain"
       :cassette_changed => "the cassette doesn't match the record"
     }
-  }
-}
-
-// A wafer that wasn't centered has been neither turned nor shifted.
-pub type Outcome = centered(Correction) | flawed(Flaw) | no_grip
-
-pub data Placement {
-  wafer: Size,
-  slot: Size,  // where the wafer came from
-  outcome: Outcome,
-  moved_to: Size? = none,  // where it was set aside, unless it ended up in its own slot
-}
-
-// Where the wafer ended up.
-pub fn Placement.final_slot(self) -> Size { @moved_to else @slot }
-
-// The slots are as the batch found them. There's a placement for each one that's single, from the
-// bottom up.
-pub data Report { slots: List<Slot>, placements: List<Placement> }
-
-// A fault cut `center_all` short, after it had finished these placements.
-pub data Interrupted { fault: Fault, placements: List<Placement> }
-
-Interrupted is Shown {
-  fn text(self) -> Text {
-    "{@fault}, after {@placements.size.with_noun("wafer", "wafers")}"
   }
 }
 
@@ -362,237 +339,6 @@ inline fn take_from_aligner(edit ledger: Ledger, number: Size, shift: Offset) {
   ledger.record(number, at_rest(:arm))
 }
 
-// Centers each wafer that's alone and flat in its slot, and puts it back there. A flawed one goes
-// to the first of the reject slots that's empty, if any is.
-pub fn Driver.center_all(edit self, notch: Angle, reject_slots: [Int] = []) -> Report
-    fails Refusal | Interrupted uses Robot {
-  claim never uses Robot except [Driver.pick, Driver.center, Driver.place]
-  claim (fails Refusal(_))
-    == ((old self).is_halted()
-      or not has_slots(old @ledger, reject_slots)
-      or not is_vacant(old @ledger, :arm))
-  claim (fails Refusal.no_such_slot)
-    == (not (old self).is_halted() and not has_slots(old @ledger, reject_slots))
-  claim if fails Refusal(_) { Robot.run never called }
-  claim if fails Interrupted(_) {
-    @is_halted()
-  } else if fails or reject_slots.is_empty() {
-    @ledger.wafers == old @ledger.wafers
-  }
-
-  claim if succeeds { result.slots == (old @ledger).slots() }
-  claim if succeeds {
-    slots_of(result.placements) == singles_below(result.slots, result.slots.size)
-  }
-
-  claim if fails Interrupted(stopped) {
-    slots = (old @ledger).slots()
-    slots_of(stopped.placements).is_prefix_of(singles_below(slots, slots.size))
-  }
-
-  // Each placement says what was done to its own slot's wafer, and none that was finished is lost.
-  claim if succeeds { is_true_account(old @ledger, notch, result.placements) }
-  claim if fails Interrupted(stopped) { is_true_account(old @ledger, notch, stopped.placements) }
-  claim if succeeds { Driver.center_from.calls.size == result.placements.size }
-  claim if fails Interrupted(stopped) {
-    Driver.center_from.calls.size == stopped.placements.size + 1
-  }
-
-  // The record has each finished wafer where its placement says, and the batch moves no other.
-  claim if succeeds { is_recorded(@ledger, result.placements) }
-  claim if fails Interrupted(stopped) { is_recorded(@ledger, stopped.placements) }
-  claim if succeeds {
-    every number, wafer in @ledger.wafers {
-      wafer == (old @ledger).wafers[number] or result.placements.any(one => one.wafer == number)
-    }
-  }
-
-  // No wafer is taken up twice, wherever it has been moved to.
-  claim never uses Robot except [Driver.center_from]
-  claim before Driver.center_from(driver, slot, _, _) {
-    every Driver.center_from(_, _, _, _) returned earlier {
-      driver.ledger.wafers.get(earlier.wafer)?.location != :slot(slot)
-    }
-  }
-
-  // Each wafer is offered the whole list. If its slots are all free, they're filled one by one.
-  claim before Driver.center_from(_, _, _, offered) { offered == reject_slots }
-  claim if succeeds and are_free(old @ledger, reject_slots) {
-    is_in_order(result.placements, reject_slots)
-  }
-
-  claim if fails Interrupted(stopped) and are_free(old @ledger, reject_slots) {
-    is_in_order(stopped.placements, reject_slots)
-  }
-
-  if @is_halted() { fail Refusal.halted }
-  if reject_slots.any(slot => not @has_slot(slot)) { fail Refusal.no_such_slot }
-  if @ledger.wafer_at(:arm) is not none { fail Refusal.arm_full }
-
-  // Going by this map, and not the live record, keeps the batch from coming back to a wafer that it
-  // has moved further up.
-  slots = @ledger.slots()
-  var placements = List<Placement>()
-  for slot, contents in slots {
-    invariant @ledger.mapped == old @ledger.mapped
-    invariant if reject_slots.is_empty() { @ledger.wafers == old @ledger.wafers }
-    invariant has_run_smoothly()
-
-    // There's a placement for each single slot so far.
-    invariant slots_of(placements) == singles_below(slots, slot)
-    invariant Driver.center_from.calls.size == placements.size
-
-    // Each says what was done to its own wafer.
-    invariant is_true_account(old @ledger, notch, placements)
-    invariant is_recorded(@ledger, placements)
-
-    // The wafers that are still to come are where they began, and so are those that are left out.
-    invariant @ledger.wafers.size == (old @ledger).wafers.size and @setup == old @setup
-    invariant not @is_halted() and is_vacant(@ledger, :arm)
-    invariant every one in placements { one.slot < slot }
-    invariant every number, wafer in @ledger.wafers {
-      wafer == (old @ledger).wafers[number] or placements.any(one => one.wafer == number)
-    }
-
-    invariant every Driver.center_from(_, _, _, _) returned made { placements.has(made) }
-
-    // As many of the reject slots are filled as there have been flawed wafers.
-    invariant if are_free(old @ledger, reject_slots) {
-      is_in_order(placements, reject_slots) and every n, listed in reject_slots {
-        is_vacant(@ledger, :slot(listed)) == (n >= flawed(placements).size)
-      }
-    }
-
-    if contents is not :single { continue }
-    placement = @center_from(slot, notch, reject_slots) catch Fault(fault) {
-      proof singles_below_come_first(slots, slot)
-      fail Interrupted { fault, placements }
-    }
-
-    placements.push(placement)
-  }
-
-  Report { slots, placements }
-}
-
-fn Driver.center_from(edit self, slot: Size, notch: Angle, reject_slots: [Int]) -> Placement {
-  proved require not @is_halted() and is_vacant(@ledger, :arm)
-  proved require slot < @ledger.slot_count() and @ledger.slot(slot) is :single
-  proved require has_slots(@ledger, reject_slots)
-
-  claim never fails Refusal(_)
-  claim @setup == old @setup and @ledger.mapped == old @ledger.mapped
-  claim if fails { @is_halted() }
-  claim if succeeds { has_run_smoothly() }
-
-  // Only this slot's wafer is moved, and it's placed and recorded where the placement says.
-  claim only_moved_from(old @ledger, @ledger, :slot(slot))
-  claim if succeeds {
-    result.slot == slot
-      and (old @ledger).wafer_at(:slot(slot)) == result.wafer
-      and @ledger.wafers[result.wafer] == Wafer { location: :slot(result.final_slot()) }
-      and (result.outcome is :no_grip or Driver.place(_, result.final_slot()) returned _)
-  }
-
-  claim if succeeds { result.moved_to != slot }
-  claim if succeeds and result.outcome is :flawed(_) {
-    is_first_choice(old @ledger, slot, reject_slots, result.final_slot())
-  } else if succeeds {
-    result.final_slot() == slot
-  }
-
-  // The outcome is that of this slot's wafer, which goes to the aligner once if it seals.
-  claim before Driver.pick(_, from) { from == slot }
-  claim before Driver.center(_, wanted) { wanted == notch }
-  claim Driver.center.calls.size <= 1
-  claim if succeeds {
-    match result.outcome {
-      :centered(correction) => Driver.center returned correction and has_notch_at(correction, notch)
-      :flawed(flaw) => any Driver.center(_, _) failed Flaw(found) { found == flaw }
-      :no_grip => Driver.pick failed Refusal.no_grip and Driver.center never called
-    }
-  }
-
-  wafer = @ledger.wafer_at(:slot(slot)) else panic("a single slot has a wafer")
-  _ = @pick(slot) catch Refusal.no_grip { return Placement { wafer, slot, outcome: :no_grip } }
-  prove @ledger.wafer_at(:arm) == wafer and only_changed(old @ledger.wafers, @ledger.wafers, wafer)
-  outcome = Outcome.centered(@center(notch)) catch Flaw(flaw) { Outcome.flawed(flaw) }
-
-  // Only this wafer has left the cassette, so its slot is the only one that has become empty.
-  prove @ledger.wafer_at(:arm) == wafer and only_changed(old @ledger.wafers, @ledger.wafers, wafer)
-  prove every listed in reject_slots {
-    (@ledger.slot(listed) is :empty) == has_room(old @ledger, slot, listed)
-  }
-
-  to = if outcome is :flawed(_) { first_empty(@ledger, reject_slots) else slot } else { slot }
-  prove if outcome is :flawed(_) { is_first_choice(old @ledger, slot, reject_slots, to) }
-  prove not @is_halted() and has_room(old @ledger, slot, to) and @ledger.slot(to) is :empty
-  prove every number, was in old @ledger.wafers {
-    was.location == :slot(slot) or (@ledger.wafers[number] == was and was.location is not :arm)
-  }
-
-  @place(to)
-  Placement { wafer, slot, outcome, moved_to: if to == slot { none } else { to } }
-}
-
-// A slot that has taken a flawed wafer is no longer empty, so this works its way along the list. It
-// also passes over one that's blocked, or that was occupied to begin with.
-fn first_empty(ledger: Ledger, slots: [Int]) -> Size? {
-  proved require has_slots(ledger, slots)
-
-  Size(try slots.first_where(slot => ledger.slot(slot) is :empty))
-}
-
-// What a person did with the uncertain wafer.
-pub type Found = in_slot(Int) | removed
-
-// Ends a halt, once a person has taken the uncertain wafer off the robot. It sweeps the cassette
-// again, and only takes their word if every slot then agrees with the record.
-pub fn Driver.recover(edit self, found: Found) fails Refusal | Fault | BadSweep uses Robot {
-  claim before Robot.run(command) { command is :retract and is_bare(:blade) }
-  claim before Robot.sweep(from, to) {
-    layout = (old @setup).layout
-    is_cleared() and from == layout.sweep_start() and to == layout.sweep_end()
-  }
-
-  claim if fails { @ledger.wafers == old @ledger.wafers }
-  claim if succeeds {
-    not @is_halted() and is_put_right(old @ledger, @ledger, found)
-  }
-
-  // The halt only ends if the new sweep shows just what the record then says.
-  claim if succeeds {
-    last Robot.sweep returned :swept(sweep)
-      and @setup.layout.shadows(sweep) returns shadows
-      and agrees(@ledger, @setup.layout, shadows)
-  }
-
-  // It's only refused for a reason that's true.
-  claim if fails Refusal(reason) {
-    match reason {
-      :not_halted => not @is_halted()
-      :cassette_changed => last Robot.sweep returned :swept(sweep)
-        and @setup.layout.shadows(sweep) returns shadows
-        and every told: Ledger {
-          not (is_put_right(@ledger, told, found) and agrees(told, @setup.layout, shadows))
-        }
-      else => found is :in_slot(slot) and not is_free_for_the_lost_wafer(@ledger, slot)
-    }
-  }
-
-  number = @ledger.uncertain_wafer() else fail Refusal.not_halted
-  var expected = copy @ledger
-  expected.record(number, at_rest(:removed))
-  if found is :in_slot(slot) {
-    to = @usable_slot(slot)
-    if expected.wafer_at(:slot(to)) is not none { fail Refusal.slot_occupied }
-    expected.record(number, at_rest(:slot(to)))
-  }
-
-  if moves.map(@setup.layout) != expected.readings() { fail Refusal.cassette_changed }
-  @ledger = expected
-}
-
 fn Driver.has_slot(self, slot: Int) -> Bool { 0 <= slot < @ledger.slot_count() }
 
 fn Driver.usable_slot(self, slot: Int) -> Size {
@@ -604,12 +350,10 @@ fn Driver.usable_slot(self, slot: Int) -> Size {
 fn in_transit(location: Location) -> Wafer { Wafer { location, is_uncertain: true } }
 fn at_rest(location: Location) -> Wafer { Wafer { location } }
 
+// The terms of the moves' claims.
+
 spec fn is_vacant(ledger: Ledger, location: Location) -> Bool {
   every wafer in ledger.wafers { wafer.location != location }
-}
-
-spec fn has_slots(ledger: Ledger, slots: [Int]) -> Bool {
-  every slot in slots { 0 <= slot < ledger.slot_count() }
 }
 
 // Each wafer that was anywhere else has the entry that it had.
@@ -625,97 +369,8 @@ spec fn is_marked(before: Ledger, after: Ledger, from: Location, last_seen: Loca
     and after.wafers[number] == Wafer { location: last_seen, is_uncertain: true }
 }
 
-// The uncertain wafer is now where the person said, and nothing else in the record has changed.
-spec fn is_put_right(before: Ledger, after: Ledger, found: Found) -> Bool {
-  before.uncertain_wafer() is some(number)
-    and after.mapped == before.mapped
-    and only_changed(before.wafers, after.wafers, number)
-    and not after.wafers[number].is_uncertain
-    and match found {
-      :in_slot(slot) => after.wafers[number].location is :slot(at) and at == slot
-      :removed => after.wafers[number].location is :removed
-    }
-}
-
-spec fn is_free_for_the_lost_wafer(ledger: Ledger, slot: Int) -> Bool {
-  0 <= slot < ledger.slot_count()
-    and not ledger.mapped[slot].is_blocked()
-    and every wafer in ledger.wafers { wafer.is_uncertain or wafer.location != :slot(slot) }
-}
-
-// The record has each slot as the beam showed it, with as many wafers.
-spec fn agrees(ledger: Ledger, layout: Layout, shadows: [Shadow]) -> Bool {
-  ledger.slot_count() == layout.slot_count and every slot in 0..layout.slot_count {
-    reading = layout.read_slot(shadows, slot)
-    ledger.slot(slot) == reading.slot and ledger.count_at(:slot(slot)) == reading.wafer_count
-  }
-}
-
 spec fn has_notch_at(correction: Correction, notch: Angle) -> Bool {
   (correction.fit.notch + correction.turn) % 360_000 == notch
-}
-
-spec fn slots_of(placements: [Placement]) -> [Int] { placements.map(one => Int(one.slot)) }
-
-spec fn singles_below(slots: [Slot], end: Int) -> [Int] {
-  range_list(0, end).filter(slot => slots.get(slot) == :single)
-}
-
-proof fn singles_below_come_first(slots: [Slot], end: Int) {
-  require 0 <= end <= slots.size
-
-  claim singles_below(slots, end).is_prefix_of(singles_below(slots, slots.size))
-
-  prove range_list(0, slots.size) == range_list(0, end) + range_list(end, slots.size)
-}
-
-// Each placement names the wafer that the ledger has in its slot, and has that slot's outcome.
-spec fn is_true_account(ledger: Ledger, notch: Angle, placements: [Placement]) -> Bool {
-  every placement in placements {
-    ledger.wafers.get(placement.wafer) == Wafer { location: :slot(placement.slot) }
-      and (if placement.outcome is :centered(correction) { has_notch_at(correction, notch) })
-      and any Driver.center_from(_, slot, wanted, _) returned made {
-        slot == placement.slot and wanted == notch and made == placement
-      }
-  }
-}
-
-spec fn is_recorded(ledger: Ledger, placements: [Placement]) -> Bool {
-  every one in placements {
-    ledger.wafers.get(one.wafer) == Wafer { location: :slot(one.final_slot()) }
-  }
-}
-
-// The slot can take a wafer that has been picked from `own`.
-spec fn has_room(ledger: Ledger, own: Int, slot: Int) -> Bool {
-  0 <= slot < ledger.slot_count() and (slot == own or ledger.slot(slot) is :empty)
-}
-
-// The wafer went to the first of the slots that has room, or back to its own if none has.
-spec fn is_first_choice(ledger: Ledger, own: Int, slots: [Int], chosen: Int) -> Bool {
-  chosen == (slots.first_where(slot => has_room(ledger, own, slot)) else own)
-}
-
-// The slots are all empty, and none is listed twice.
-spec fn are_free(ledger: Ledger, slots: [Int]) -> Bool {
-  every n, slot in slots {
-    0 <= slot < ledger.slot_count()
-      and ledger.slot(slot) is :empty
-      and every earlier in 0..n { slots[earlier] != slot }
-  }
-}
-
-spec fn flawed(placements: [Placement]) -> [Placement] {
-  placements.filter(one => one.outcome is :flawed(_))
-}
-
-// The nth flawed wafer is in the nth reject slot, or back in its own once the list is used up.
-spec fn is_in_order(placements: [Placement], reject_slots: [Int]) -> Bool {
-  every n, one in flawed(placements) { one.final_slot() == (reject_slots.get(n) else one.slot) }
-}
-
-spec fn has_run_smoothly() -> Bool {
-  not Robot.check_vacuum returned :lost and every Robot.run(_) returned answer { answer is :done }
 }
 
 // What the robot has been told to do in this call, in order.
