@@ -6,7 +6,7 @@
 pub module
 
 // This file has the single moves, and the parts have `center_all` and `recover`.
-part wafer/batch, wafer/batch_terms, wafer/recovery
+part wafer/batch, wafer/batch_terms, wafer/batch_proofs, wafer/recovery
 
 import ./cassette { BadSweep, Layout, Shadow, Slot }
 import ./centering { Angle, Correction, Flaw, Offset, Shape }

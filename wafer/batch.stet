@@ -32,63 +32,45 @@ Interrupted is Shown {
 // to the first of the reject slots that's empty, if any is.
 pub fn Driver.center_all(edit self, notch: Angle, reject_slots: [Int] = []) -> Report
     fails Refusal | Interrupted uses Robot {
-  claim never uses Robot except [Driver.pick, Driver.center, Driver.place]
+  // A batch is only refused for a reason that's true, and then nothing has moved.
+  spec has_every_slot = has_slots(old @ledger, reject_slots)
   claim (fails Refusal(_))
-    == ((old self).is_halted()
-      or not has_slots(old @ledger, reject_slots)
-      or not is_vacant(old @ledger, :arm))
-  claim (fails Refusal.no_such_slot)
-    == (not (old self).is_halted() and not has_slots(old @ledger, reject_slots))
-  claim if fails Refusal(_) { Robot.run never called }
-  claim if fails Interrupted(_) {
-    @is_halted()
-  } else if fails or reject_slots.is_empty() {
-    @ledger.wafers == old @ledger.wafers
+    == ((old self).is_halted() or not has_every_slot or not is_vacant(old @ledger, :arm))
+  claim (fails Refusal.no_such_slot) == (not (old self).is_halted() and not has_every_slot)
+  claim if fails Refusal(_) {
+    Robot.run never called and @ledger.wafers == old @ledger.wafers
   }
 
-  claim if succeeds { result.slots == (old @ledger).slots() }
-  claim if succeeds {
-    slots_of(result.placements) == singles_below(result.slots, result.slots.size)
+  // All of the work is done a wafer at a time. Each is offered the whole list, and none is taken up
+  // twice, wherever it has been moved to.
+  claim never uses Robot except [Driver.center_and_put_away]
+  claim before Driver.center_and_put_away(driver, slot, _, offered) {
+    offered == reject_slots and not has_finished_wafer(driver.ledger, slot)
   }
 
+  // However the batch ends, its placements are true, and none that was finished is lost.
+  spec finished = if succeeds {
+    result.placements
+  } else if fails Interrupted(stopped) {
+    stopped.placements
+  } else {
+    []
+  }
+
+  claim is_true_account(old @ledger, @ledger, notch, reject_slots, finished)
+  claim Driver.center_and_put_away.calls.size
+    == finished.size + if fails Interrupted(_) { 1 } else { 0 }
+
+  // It takes the single slots in order, and only stops short of the last if it's halted.
+  spec singles = singles_of((old @ledger).slots())
   claim if fails Interrupted(stopped) {
-    slots = (old @ledger).slots()
-    slots_of(stopped.placements).is_prefix_of(singles_below(slots, slots.size))
+    @is_halted() and slots_of(stopped.placements).is_prefix_of(singles)
   }
 
-  // Each placement says what was done to its own slot's wafer, and none that was finished is lost.
-  claim if succeeds { is_true_account(old @ledger, notch, result.placements) }
-  claim if fails Interrupted(stopped) { is_true_account(old @ledger, notch, stopped.placements) }
-  claim if succeeds { Driver.center_from.calls.size == result.placements.size }
-  claim if fails Interrupted(stopped) {
-    Driver.center_from.calls.size == stopped.placements.size + 1
-  }
-
-  // The record has each finished wafer where its placement says, and the batch moves no other.
-  claim if succeeds { is_recorded(@ledger, result.placements) }
-  claim if fails Interrupted(stopped) { is_recorded(@ledger, stopped.placements) }
   claim if succeeds {
-    every number, wafer in @ledger.wafers {
-      wafer == (old @ledger).wafers[number] or result.placements.any(one => one.wafer == number)
-    }
-  }
-
-  // No wafer is taken up twice, wherever it has been moved to.
-  claim never uses Robot except [Driver.center_from]
-  claim before Driver.center_from(driver, slot, _, _) {
-    every Driver.center_from(_, _, _, _) returned earlier {
-      driver.ledger.wafers.get(earlier.wafer)?.location != :slot(slot)
-    }
-  }
-
-  // Each wafer is offered the whole list. If its slots are all free, they're filled one by one.
-  claim before Driver.center_from(_, _, _, offered) { offered == reject_slots }
-  claim if succeeds and are_free(old @ledger, reject_slots) {
-    is_in_order(result.placements, reject_slots)
-  }
-
-  claim if fails Interrupted(stopped) and are_free(old @ledger, reject_slots) {
-    is_in_order(stopped.placements, reject_slots)
+    result.slots == (old @ledger).slots()
+      and slots_of(result.placements) == singles
+      and has_moved_no_other(old @ledger, @ledger, reject_slots, result.placements)
   }
 
   if @is_halted() { fail Refusal.halted }
@@ -100,52 +82,42 @@ pub fn Driver.center_all(edit self, notch: Angle, reject_slots: [Int] = []) -> R
   slots = @ledger.slots()
   var placements = List<Placement>()
   for slot, contents in slots {
-    invariant @ledger.mapped == old @ledger.mapped
-    invariant if reject_slots.is_empty() { @ledger.wafers == old @ledger.wafers }
-    invariant has_run_smoothly()
-
-    // There's a placement for each single slot so far.
-    invariant slots_of(placements) == singles_below(slots, slot)
-    invariant Driver.center_from.calls.size == placements.size
-
-    // Each says what was done to its own wafer.
-    invariant is_true_account(old @ledger, notch, placements)
-    invariant is_recorded(@ledger, placements)
-
-    // The wafers that are still to come are where they began, and so are those that are left out.
-    invariant @ledger.wafers.size == (old @ledger).wafers.size and @setup == old @setup
-    invariant not @is_halted() and is_vacant(@ledger, :arm)
-    invariant every one in placements { one.slot < slot }
-    invariant every number, wafer in @ledger.wafers {
-      wafer == (old @ledger).wafers[number] or placements.any(one => one.wafer == number)
-    }
-
-    invariant every Driver.center_from(_, _, _, _) returned made { placements.has(made) }
-
-    // As many of the reject slots are filled as there have been flawed wafers.
+    invariant @setup == old @setup and is_ready_for_next(old @ledger, @ledger)
+    invariant has_finished_below(slots, slot, placements)
+    invariant is_true_account(old @ledger, @ledger, notch, reject_slots, placements)
+    invariant has_moved_no_other(old @ledger, @ledger, reject_slots, placements)
     invariant if are_free(old @ledger, reject_slots) {
-      is_in_order(placements, reject_slots) and every n, listed in reject_slots {
-        is_vacant(@ledger, :slot(listed)) == (n >= flawed(placements).size)
-      }
+      are_filled(@ledger, reject_slots, flawed(placements).size)
     }
 
     if contents is not :single { continue }
-    placement = @center_from(slot, notch, reject_slots) catch Fault(fault) {
+    spec so_far = @ledger
+    proof next_wafer_is_untouched(old @ledger, so_far, reject_slots, placements, slot)
+    placement = @center_and_put_away(slot, notch, reject_slots) catch Fault(fault) {
       proof singles_below_come_first(slots, slot)
       fail Interrupted { fault, placements }
     }
 
+    proof fills_the_next_slot(old @ledger, so_far, @ledger, reject_slots, placements, placement)
     placements.push(placement)
   }
 
   Report { slots, placements }
 }
 
-fn Driver.center_from(edit self, slot: Size, notch: Angle, reject_slots: [Int]) -> Placement {
+// Picks one slot's wafer and centers it. It then puts the wafer back, or if it's flawed, sets it
+// aside in the first of the reject slots that's empty.
+fn Driver.center_and_put_away(
+  edit self,
+  slot: Size,
+  notch: Angle,
+  reject_slots: [Int],
+) -> Placement {
   proved require not @is_halted() and is_vacant(@ledger, :arm)
   proved require slot < @ledger.slot_count() and @ledger.slot(slot) is :single
   proved require has_slots(@ledger, reject_slots)
 
+  claim never uses Robot except [Driver.pick, Driver.center, Driver.place]
   claim never fails Refusal(_)
   claim @setup == old @setup and @ledger.mapped == old @ledger.mapped
   claim if fails { @is_halted() }
