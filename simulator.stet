@@ -214,15 +214,23 @@ fn Simulator.check_clearance(self, slot: Int) {
   if is_hit { panic("the arm hit a wafer that's off its seat") }
 }
 
-// Heights above a slot's seat.
-data Stack { bottom: F64, top: F64 }
+// The heights that a stack of flat wafers takes up, or that break the beam.
+data Extent { bottom: F64, top: F64 }
 
-fn Simulator.stack_in(self, slot: Int) -> Stack? {
-  inside = @wafers.filter(wafer => wafer.place is :slot(at) and at == slot)
-  bottom = (try inside.first()).rise
-  var top = bottom
-  for wafer in inside { top += wafer.disk.thickness }
-  Stack { bottom, top }
+// Returns a slot's stack with one more wafer on top. The first lies its `rise` above the seat.
+fn stacked(stack: Extent?, wafer: Wafer, seat: F64) -> Extent {
+  below = stack else Extent { bottom: seat + wafer.rise, top: seat + wafer.rise }
+  Extent { ..below, top: below.top + wafer.disk.thickness }
+}
+
+// The heights here are from the slot's seat.
+fn Simulator.stack_in(self, slot: Int) -> Extent? {
+  var stack: Extent? = none
+  for wafer in @wafers {
+    if wafer.place is :slot(at) and at == slot { stack = stacked(stack, wafer, 0.0) }
+  }
+
+  stack
 }
 
 fn Simulator.start_chuck(edit self) {
@@ -272,27 +280,38 @@ fn Simulator.sample(edit self, on_chuck: Disk?, k: Int) -> Sample {
 }
 
 fn Simulator.latch(edit self, from: Height, to: Height) -> Sweep {
-  var shadows = List<(F64, F64)>(), stacked = Map<Int, F64>()
+  heights = @with_beam_noise(edges_of(@shadows()))
+  Sweep {
+    starts_broken: heights.count(height => height < from) % 2 == 1,
+    edges: heights.filter(height => from <= height <= to).map(height => Height(height)),
+  }
+}
+
+// There's a shadow for each slanted wafer and for each slot's stack, in no order.
+fn Simulator.shadows(self) -> List<Extent> {
+  var slants = List<Extent>(), stacks = Map<Int, Extent>()
   for wafer in @wafers {
-    thickness = wafer.disk.thickness
     match wafer.place {
-      :slot(slot) => {
-        edit bottom = stacked.get_or_insert(slot, F64(@layout.seat(slot)) + wafer.rise)
-        shadows.push((bottom, bottom + thickness))
-        bottom += thickness
-      }
-      :across(slot) => {
-        (lower, upper) = (F64(@layout.seat(slot)), F64(@layout.seat(slot + wafer.climb)))
-        unseen = (upper - lower) * F64(100 - @layout.beam_span) / 200.0
-        shadows.push((lower + unseen, upper - unseen + thickness))
-      }
+      :slot(slot) => stacks[slot] = stacked(stacks.get(slot), wafer, F64(@layout.seat(slot)))
+      :across(slot) => slants.push(@shadow_of_slant(wafer, slot))
       :blade | :chuck | :floor => {}
     }
   }
 
-  // Shadows that touch are seen as one.
+  stacks.values() + slants
+}
+
+// The beam crosses the middle of the wafer, and misses as much of its rise at each side.
+fn Simulator.shadow_of_slant(self, wafer: Wafer, slot: Int) -> Extent {
+  (lower, upper) = (F64(@layout.seat(slot)), F64(@layout.seat(slot + wafer.climb)))
+  unseen = (upper - lower) * F64(100 - @layout.beam_span) / 200.0
+  Extent { bottom: lower + unseen, top: upper - unseen + wafer.disk.thickness }
+}
+
+// Where the beam is broken and restored, from the bottom up. Shadows that touch are seen as one.
+fn edges_of(shadows: [Extent]) -> List<F64> {
   var edges = List<F64>()
-  for (bottom, top) in shadows.sorted_by(shadow => shadow.0) {
+  for Extent { bottom, top } in shadows.sorted_by(shadow => shadow.bottom) {
     if edges.last() is some(last) and bottom <= last {
       edges[edges.size - 1] = max(last, top)
     } else {
@@ -300,14 +319,16 @@ fn Simulator.latch(edit self, from: Height, to: Height) -> Sweep {
     }
   }
 
+  edges
+}
+
+// Noise can swap two edges that are close, but the counter only rises.
+fn Simulator.with_beam_noise(edit self, edges: [F64]) -> List<Int> {
   var heights = List<Int>()
   for edge in edges {
     heights.push((edge + @beam_noise * @rng.normal()).round().to_int_clamped())
   }
 
   heights.sort()
-  Sweep {
-    starts_broken: heights.count(height => height < from) % 2 == 1,
-    edges: heights.filter(height => from <= height <= to).map(height => Height(height)),
-  }
+  heights
 }
