@@ -3,6 +3,7 @@ import sim
 import tasks
 import ../disk { Chip, Disk, Flat }
 import ../profile { Sample }
+import ../tests/scans { Scan, degrees_between, drawn, notch_error, offset_error, profile_of }
 
 fn flats_of(primary: (u32, u32), secondary: (u32, u32)) -> Flats {
   Flats {
@@ -64,7 +65,7 @@ test "a 1 inch wafer with flats is measured" {
   shape = Shape { radius: 12_700, max_offset: 2_540, flats: one_inch_flats }
   flats: List<Flat> = [Flat { length: 8_000.0 }, Flat { from_notch: 90.0, length: 6_000.0 }]
   disk = Disk { x: 500.0, notch: 33.0, notch_depth: 0.0, radius: 12_700.0, flats }
-  expect_measured(Scan { shape }.fit(disk), disk)
+  expect_measured(noisy_scan(shape).fit(disk), disk)
 }
 
 test "the notch's sizes don't limit a shape with flats" {
@@ -97,39 +98,14 @@ fn cut_with(flats: [(F64, F64)]) -> Disk {
   Disk { ..Standard.small.disk(none), x: 1_200.0, y: -800.0, flats: cuts }
 }
 
-// How a wafer is measured. The noise is a standard deviation.
-data Scan {
-  shape: Shape = Shape.with_flats_100mm(),
-  count: Size = 7_200,
-  noise: F64 = 5.0,
-  seed: Int = 0,
-}
-
-fn Scan.samples(self, disk: Disk) -> List<Sample> {
-  var rng = random.new(@seed)
-  List.filled_by(@count, k => {
-    reading = disk.edge_distance(F64(k) * 360.0 / F64(@count)) - F64(@shape.radius)
-    Sample((reading + @noise * rng.normal()).round().to_int_clamped(-32_768, 32_767))
-  })
-}
-
-fn Scan.fit_samples(self, samples: [Sample]) -> Fit {
-  var profile = Profile.new(samples.size)
-  profile.add(samples)
-  fit(profile, @shape)
-}
-
-fn Scan.fit(self, disk: Disk) -> Fit { @fit_samples(@samples(disk)) }
-
-fn degrees_between(found: Angle, wanted: F64) -> F64 {
-  ((F64(found) / 1_000.0 - wanted + 180.0).floor_mod(360.0) - 180.0).abs()
-}
+// The margins below are for 5 micrometers of noise.
+fn noisy_scan(shape: Shape = Shape.with_flats_100mm()) -> Scan { Scan { shape, noise: 5.0 } }
 
 // These are the margins that the owner needs. The disk's first flat is its primary.
 fn expect_measured(found: Fit, disk: Disk) {
-  expect (F64(found.offset.x) - disk.x).hypot(F64(found.offset.y) - disk.y) <= 5.0
+  expect offset_error(found, disk) <= 5.0
   expect F64(found.radius).is_near(disk.radius, 5.0)
-  expect degrees_between(found.notch, disk.notch) <= 0.03
+  expect notch_error(found, disk) <= 0.03
 
   flats = found.flats else never
   expect F64(flats.primary_length).is_near(disk.flats[0].length, 200.0)
@@ -143,7 +119,7 @@ fn expect_measured(found: Fit, disk: Disk) {
 test "both sizes are measured, wherever the secondary is and however they lie" {
   size = each(Standard.all)
   whole = size.disk(each<F64?>(none, 45.0, 90.0, 135.0, 180.0, 270.0))
-  scan = Scan { shape: size.shape(), count: each<Size>(1_440, 7_200) }
+  scan = Scan { ..noisy_scan(size.shape()), count: each<Size>(1_440, 7_200) }
   for toward in [0.0, 100.0, 225.0] {
     for notch in [0.0, 211.4, 359.9] {
       disk = Disk { ..Disk { ..whole, x: 4_900.0 }.turned(toward), notch }
@@ -154,10 +130,10 @@ test "both sizes are measured, wherever the secondary is and however they lie" {
 
 test "a lone flat has to be as long as a primary" {
   good = cut_with([(0.0, each(30_300.0, 34_700.0))])
-  expect_measured(Scan {}.fit(good), good)
-  expect Scan {}.fit(cut_with([(0.0, each(29_700.0, 35_300.0))])) fails :bad_edge
-  expect Scan {}.fit(cut_with([(0.0, 18_000.0)])) fails :no_primary_flat
-  expect Scan {}.fit(cut_with([])) fails :no_primary_flat
+  expect_measured(noisy_scan().fit(good), good)
+  expect noisy_scan().fit(cut_with([(0.0, each(29_700.0, 35_300.0))])) fails :bad_edge
+  expect noisy_scan().fit(cut_with([(0.0, 18_000.0)])) fails :no_primary_flat
+  expect noisy_scan().fit(cut_with([])) fails :no_primary_flat
 }
 
 test "any other set of flats is a bad edge" {
@@ -171,52 +147,47 @@ test "any other set of flats is a bad edge" {
     [(0.0, 7_000.0)],
   )
 
-  expect Scan {}.fit(cut_with(flats)) fails :bad_edge
+  expect noisy_scan().fit(cut_with(flats)) fails :bad_edge
 }
 
 test "a notch is a bad edge, with flats or without" {
   notch = each(0.0, 33.0, 211.5)
   flats = each<List<(F64, F64)>>([(100.0, 32_500.0), (190.0, 18_000.0)], [(100.0, 32_500.0)], [])
-  expect Scan {}.fit(Disk { ..cut_with(flats), notch, notch_depth: 1_000.0 }) fails :bad_edge
+  expect noisy_scan().fit(Disk { ..cut_with(flats), notch, notch_depth: 1_000.0 }) fails :bad_edge
 }
 
 test "described as notched, a wafer with flats is refused" {
   disk = cut_with([(0.0, 32_500.0), (90.0, 18_000.0)])
-  expect Scan { shape: Shape { radius: 50_000 } }.fit(disk) fails :bad_edge
+  expect noisy_scan(Shape { radius: 50_000 }).fit(disk) fails :bad_edge
 }
 
 // The angle from a flat's middle to its end.
 fn half_angle_of(length: F64, radius: F64) -> F64 { (length / 2.0 / radius).asin() / degree }
 
-// Most draws are at one end of the range or the other.
-fn somewhere(edit rng: random.Rng, low: F64, high: F64) -> F64 {
-  rng.choice([low, high, low + (high - low) * rng.float()]) else never
-}
-
 fn length_for(edit rng: random.Rng, allowed: FlatLength, margin: F64) -> F64 {
-  somewhere(edit rng, F64(allowed.shortest()) + margin, F64(allowed.longest()) - margin)
+  drawn(edit rng, F64(allowed.shortest()) + margin, F64(allowed.longest()) - margin)
 }
 
 // Any good wafer of this shape, lying anyhow, that's just outside the margins of every limit.
 fn good_disk(edit rng: random.Rng, shape: Shape) -> Disk {
   described = shape.flats else never
   tolerance = F64(shape.radius_tolerance) - 5.0
-  radius = F64(shape.radius) + somewhere(edit rng, -tolerance, tolerance)
+  radius = F64(shape.radius) + drawn(edit rng, -tolerance, tolerance)
   var flats: List<Flat> = [Flat { length: length_for(edit rng, described.primary, 200.0) }]
   if rng.below(4) > 0 {
     length = length_for(edit rng, described.secondary, 200.0)
     nearest = 5.0 + half_angle_of(flats[0].length, radius) + half_angle_of(length, radius)
-    flats.push(Flat { from_notch: somewhere(edit rng, nearest, 360.0 - nearest), length })
+    flats.push(Flat { from_notch: drawn(edit rng, nearest, 360.0 - nearest), length })
   }
 
-  x = somewhere(edit rng, 0.0, F64(shape.max_offset) - 5.0)
+  x = drawn(edit rng, 0.0, F64(shape.max_offset) - 5.0)
   disk = Disk { x, notch: 360.0 * rng.float(), notch_depth: 0.0, radius, flats }
   disk.turned(360.0 * rng.float())
 }
 
 fn any_scan(edit rng: random.Rng, shape: Shape) -> Scan {
   count = rng.choice([1_440, 7_200, rng.between(1_440, 15_000)]) else never
-  Scan { shape, count: Size(count), seed: rng.below(1 << 32) }
+  Scan { shape, count: Size(count) }.with_noise(5.0, edit rng)
 }
 
 test "any good wafer of a ready-made size is measured within the margins" (
@@ -231,15 +202,15 @@ test "any good wafer of a ready-made size is measured within the margins" (
 // Any description that's allowed, for a wafer of 25 to 300 mm that's within the sensor's range.
 // Many have the longest primary, the shortest secondary or the largest offset that they may.
 fn any_shape(edit rng: random.Rng) -> Shape {
-  radius = somewhere(edit rng, 12_500.0, 150_000.0)
-  roundness = somewhere(edit rng, 10.0, radius / 50.0).round()
+  radius = drawn(edit rng, 12_500.0, 150_000.0)
+  roundness = drawn(edit rng, 10.0, radius / 50.0).round()
   shortest = 4.0 * (roundness * (radius - roundness)).sqrt() + 2.0
-  secondary = somewhere(edit rng, shortest + 250.0, radius - 760.0)
-  primary = somewhere(edit rng, secondary + 505.0, radius - 252.0)
+  secondary = drawn(edit rng, shortest + 250.0, radius - 760.0)
+  primary = drawn(edit rng, secondary + 505.0, radius - 252.0)
   Shape {
     radius: u32(rounded(radius)),
     roundness: u16(rounded(roundness)),
-    max_offset: u16(rounded(somewhere(edit rng, 1_000.0, min(radius / 5.0 - 1.0, 11_000.0)))),
+    max_offset: u16(rounded(drawn(edit rng, 1_000.0, min(radius / 5.0 - 1.0, 11_000.0)))),
     flats: flats_of((u32(rounded(primary)), 250), (u32(rounded(secondary)), 250)),
   }
 }
@@ -255,7 +226,7 @@ test "flats that run into each other are a bad edge, and nearer ones are never m
   // The flats meet at 29.3 degrees.
   apart = F64(each(22..36))
   disk = cut_with([(0.0, 32_500.0), (each(apart, -apart), 18_000.0)])
-  found = Scan {}.fit(disk) catch :bad_edge {
+  found = noisy_scan().fit(disk) catch :bad_edge {
     expect apart < 34.3
     return
   }
@@ -266,7 +237,7 @@ test "flats that run into each other are a bad edge, and nearer ones are never m
 
 test "a wafer that's too far off or the wrong size is refused for that" {
   size = each(Standard.all)
-  (disk, scan) = (size.disk(each<F64?>(none, 90.0)), Scan { shape: size.shape() })
+  (disk, scan) = (size.disk(each<F64?>(none, 90.0)), noisy_scan(size.shape()))
 
   // At 35 mm, some of the edge is beyond the sensor's range.
   for x in [5_010.0, -5_500.0, 20_000.0, -35_000.0] {
@@ -279,7 +250,7 @@ test "a wafer that's too far off or the wrong size is refused for that" {
 }
 
 test "a chipped wafer is a bad edge, even if it's too far off center as well" {
-  scan = Scan { shape: Shape.with_flats_100mm(:secondary_at(90_000)) }
+  scan = expecting(:secondary_at(90_000))
   disk = Disk { ..Standard.small.disk(90.0), x: 5_500.0 }
   expect scan.fit(disk) fails :too_far_off
   chip = Chip { from_notch: 200.0, width: 1_000.0, depth: 500.0 }
@@ -306,13 +277,13 @@ test "a chip is a bad edge on the round edge, on either flat and across their en
   from_notch = each(200.0, 0.0, -long, long, 90.0, 90.0 - short, 90.0 + short)
   chipped = Disk { ..size.disk(90.0), chip: Chip { from_notch, depth: 500.0 } }
   for (x, y) in [(0.0, 0.0), (4_900.0, 0.0), (0.0, 4_900.0), (-3_460.0, -3_460.0)] {
-    expect Scan { shape: size.shape() }.fit(Disk { ..chipped, x, y }) fails :bad_edge
+    expect noisy_scan(size.shape()).fit(Disk { ..chipped, x, y }) fails :bad_edge
   }
 }
 
 test "a speck on the middle of the primary is a bad edge" {
   size = each(Standard.all)
-  scan = Scan { shape: size.shape() }
+  scan = noisy_scan(size.shape())
   disk = Disk {
     ..Disk { ..size.disk(90.0), x: each(0.0, 4_900.0) }.turned(each(0.0, 135.0)),
     notch: 33.0,
@@ -340,7 +311,7 @@ test "a chip or a speck anywhere on a good wafer is a bad edge, and no other fla
     flat.from_notch + half * (2.0 * rng.float() - 1.0)
   }
 
-  (width, depth) = (somewhere(edit rng, 1_000.0, 5_000.0), somewhere(edit rng, 250.0, 5_000.0))
+  (width, depth) = (drawn(edit rng, 1_000.0, 5_000.0), drawn(edit rng, 250.0, 5_000.0))
   for height in [-depth, depth] {
     var samples = scan.samples(disk)
     raise(edit samples, disk, at, width, Sample(rounded(height)))
@@ -351,21 +322,21 @@ test "a chip or a speck anywhere on a good wafer is a bad edge, and no other fla
 test "an oval wafer is centered if it's within the roundness, and is otherwise a bad edge" {
   disk = Disk { ..Standard.small.disk(90.0), x: 4_900.0, y: 0.0 }
   (height, axis) = (each(40.0, 300.0), each(0.0, 30.0, 75.0, 140.0))
-  var samples = Scan {}.samples(disk)
+  var samples = noisy_scan().samples(disk)
   for k, edit sample in samples {
     sample += Sample(rounded(height * (2.0 * (F64(k) / 20.0 - axis) * degree).cos()))
   }
 
   if height < 100.0 {
-    expect degrees_between(Scan {}.fit_samples(samples).notch, disk.notch) < 0.15
+    expect notch_error(noisy_scan().fit_samples(samples), disk) < 0.15
   } else {
-    expect Scan {}.fit_samples(samples) fails :bad_edge
+    expect noisy_scan().fit_samples(samples) fails :bad_edge
   }
 }
 
 test "nonsense from the sensor is refused" (size: Standard, levels: [Sample; 3], seed: u32) {
   var rng = random.new(seed)
-  scan = Scan { shape: size.shape() }
+  scan = noisy_scan(size.shape())
   expect scan.fit_samples(List.filled_by(1_440, k => levels[k / 480])) fails _
   expect scan.fit_samples(List.filled_by(1_440, _ => Sample.wrap(rng.next()))) fails _
 }
@@ -376,11 +347,11 @@ test "a sound wafer that's any distance too far off center is refused for that" 
 ) {
   var rng = random.new(seed)
   (scan, disk) = (any_scan(edit rng, size.shape()), good_disk(edit rng, size.shape()))
-  far = Disk { ..disk, x: somewhere(edit rng, 5_005.0, 40_000.0), y: 0.0 }
+  far = Disk { ..disk, x: drawn(edit rng, 5_005.0, 40_000.0), y: 0.0 }
   expect scan.fit(far.turned(360.0 * rng.float())) fails :too_far_off
 }
 
-fn expecting(kind: Kind) -> Scan { Scan { shape: Shape.with_flats_100mm(kind) } }
+fn expecting(kind: Kind) -> Scan { noisy_scan(Shape.with_flats_100mm(kind)) }
 
 test "a secondary has to be within 5 degrees of where it's expected" {
   scan = expecting(:secondary_at(90_000))
@@ -434,9 +405,8 @@ fn expect_flats_left_out(seed: u32) {
   // Each degree is in or out by up to 0.7 of the roundness, which can hide a flat's end. More than
   // a millimeter could leave the sensor's range.
   height = min(0.7 * F64(shape.roundness), 1_000.0)
-  ripples = List.filled_by(360, _ => somewhere(edit rng, -height, height))
-  var profile = Profile.new(cut.size)
-  profile.add(List.filled_by(cut.size, k => {
+  ripples = List.filled_by(360, _ => drawn(edit rng, -height, height))
+  profile = profile_of(List.filled_by(cut.size, k => {
     Sample(cut[k] + rounded(ripples[k * 360 / cut.size]))
   }))
 
@@ -490,7 +460,7 @@ test "a chip or a speck of one sample is a bad edge, if it's large enough" (
 
 test "a wide, shallow chip that passes for part of a flat turns it by under half a degree" {
   disk = cut_with([(0.0, 32_500.0)])
-  var samples = Scan {}.samples(disk)
+  var samples = noisy_scan().samples(disk)
   raise(edit samples, disk, 9.5, 17_000.0, -150)
-  expect 0.35 < degrees_between(Scan {}.fit_samples(samples).notch, disk.notch) < 0.5
+  expect 0.35 < notch_error(noisy_scan().fit_samples(samples), disk) < 0.5
 }

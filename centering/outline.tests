@@ -1,20 +1,10 @@
 import random
 import ../disk { Disk, Flat }
 import ../profile { Sample }
+import ../tests/scans { Scan, profile_of }
 
-fn readings_of(disk: Disk, count: Size) -> List<Sample> {
-  List.filled_by(count, k => {
-    Sample(rounded(disk.edge_distance(F64(k) * 360.0 / F64(count)) - 50_000.0))
-  })
-}
-
-fn profile_from(samples: [Sample]) -> Profile {
-  var profile = Profile.new(samples.size)
-  profile.add(samples)
-  profile
-}
-
-fn profile_of(disk: Disk, count: Size = 1_440) -> Profile { profile_from(readings_of(disk, count)) }
+// A scan of a 100 mm wafer, with no noise.
+fn clean_scan(count: Size = 1_440) -> Scan { Scan { shape: Shape { radius: 50_000 }, count } }
 
 // A 100 mm wafer that lies anyhow, up to this far off center.
 fn lying_anyhow(edit rng: random.Rng, farthest: F64, flats: [Flat]) -> Disk {
@@ -30,7 +20,7 @@ test "a round wafer's spots are on its edge" (seed: u32, extra: u8) {
   var rng = random.new(seed)
   disk = lying_anyhow(edit rng, 10_000.0, [])
   circle = Circle { x: disk.x, y: disk.y, growth: 0.0, nominal: 50_000.0 }
-  for pair in spots_of(profile_of(disk, 1_440 + Int(extra)), 50_000.0) {
+  for pair in spots_of(profile_of(clean_scan(1_440 + Int(extra)).samples(disk)), 50_000.0) {
     expect pair.all(spot => circle.depth_of(spot).abs() < 1.0)
   }
 }
@@ -39,7 +29,10 @@ test "the rough circle is found past the two longest flats, at the largest offse
   var rng = random.new(seed)
   second = Flat { from_notch: 65.0 + 230.0 * rng.float(), length: 50_000.0 }
   disk = lying_anyhow(edit rng, 10_000.0, [Flat { length: 50_000.0 }, second])
-  rough = rough_circle(spots_of(profile_of(disk), 50_000.0), Shape { radius: 50_000 })
+  rough = rough_circle(spots_of(profile_of(clean_scan().samples(disk)), 50_000.0), Shape {
+    radius: 50_000,
+  })
+
   expect circle_error(rough, disk) < 5.0
 }
 
@@ -47,7 +40,10 @@ test "the rough circle is found past four flats" (seed: u32) {
   var rng = random.new(seed)
   flats = List.filled_by(4, _ => Flat { from_notch: 360.0 * rng.float(), length: 32_500.0 })
   disk = lying_anyhow(edit rng, 5_000.0, flats)
-  rough = rough_circle(spots_of(profile_of(disk), 50_000.0), Shape { radius: 50_000 })
+  rough = rough_circle(spots_of(profile_of(clean_scan().samples(disk)), 50_000.0), Shape {
+    radius: 50_000,
+  })
+
   expect circle_error(rough, disk) < 5.0
 }
 
@@ -67,7 +63,7 @@ fn two_flats(edit rng: random.Rng) -> List<Flat> {
 test "a line is found for each flat, and the circle for the rest" (seed: u32, extra: u8) {
   var rng = random.new(seed)
   disk = lying_anyhow(edit rng, 10_000.0, two_flats(edit rng).first_items(rng.below(3)))
-  outline = outline_of(profile_of(disk, 1_440 + Int(extra)))
+  outline = outline_of(profile_of(clean_scan(1_440 + Int(extra)).samples(disk)))
   expect circle_error(outline.circle, disk) < 0.5
   expect outline.lines.count(line => line is not none) == disk.flats.size
   for number, flat in disk.flats {
@@ -81,7 +77,7 @@ test "a line is found for each flat, and the circle for the rest" (seed: u32, ex
 test "a sound edge follows its outline to 3 micrometers, at its corners too" (seed: u32) {
   var rng = random.new(seed)
   disk = lying_anyhow(edit rng, 10_000.0, two_flats(edit rng))
-  profile = profile_of(disk, Size(rng.between(1_440, 9_000)))
+  profile = profile_of(clean_scan(Size(rng.between(1_440, 9_000))).samples(disk))
   expect outline_of(profile).is_followed(profile, Shape { radius: 50_000, roundness: 3 })
 }
 
@@ -89,19 +85,19 @@ test "an edge doesn't follow its outline if a fifth of a degree or so is too low
   seed: u32,
 ) {
   var rng = random.new(seed)
-  var samples = readings_of(lying_anyhow(edit rng, 10_000.0, two_flats(edit rng)), 7_200)
+  var samples = clean_scan(7_200).samples(lying_anyhow(edit rng, 10_000.0, two_flats(edit rng)))
 
   // Seven samples always cover a strip. They can draw a short flat's line 20 micrometers their way.
   (start, change) = (rng.below(7_200), each<Sample>(-130, 130))
   for k in start..start + 7 { samples[k % 7_200] += change }
-  profile = profile_from(samples)
+  profile = profile_of(samples)
   expect not outline_of(profile).is_followed(profile, Shape { radius: 50_000 })
 }
 
 test "an edge doesn't follow its outline if one sample stands out of a flat's middle" {
   flats: List<Flat> = [Flat { length: 32_500.0 }]
-  var samples = readings_of(Disk { notch_depth: 0.0, radius: 50_000.0, flats }, 7_200)
+  var samples = clean_scan(7_200).samples(Disk { notch_depth: 0.0, radius: 50_000.0, flats })
   samples[each(0, 1, 7_199)] += 115
-  profile = profile_from(samples)
+  profile = profile_of(samples)
   expect not outline_of(profile).is_followed(profile, Shape { radius: 50_000 })
 }

@@ -4,9 +4,9 @@
 import wafer { Driver, Outcome, Setup }
 import ../centering { Shape }
 import ../disk { Chip, Disk, Flat }
-import ../profile { Profile, Sample }
 import ../robot { Robot }
 import ../simulator { Simulator, Wafer }
+import ./scans { Scan }
 
 // Runs a batch of one wafer, which has to come back neither turned nor shifted.
 fn outcome_of(disk: Disk, nominal: u32 = 150_000) -> Outcome {
@@ -40,15 +40,9 @@ test "a wafer with flats isn't the wrong size" {
 }
 
 test "a wafer with a speck beside its notch isn't said to have no notch" {
-  disk = Disk { notch: 90.5 }
-  var profile = Profile.new(7_200)
-  profile.add(List.filled_by(7_200, k => {
-    speck = if 1_840 <= k <= 1_847 { 1_000.0 } else { 0.0 }
-    reading = disk.edge_distance(F64(k) / 20.0) - disk.radius + speck
-    Sample(reading.round().to_int() else never)
-  }))
-
-  expect centering.fit(profile, Shape {}) fails :bad_edge
+  var samples = Scan {}.samples(Disk { notch: 90.5 })
+  for k in 1_840..=1_847 { samples[k] += 1_000 }
+  expect Scan {}.fit_samples(samples) fails :bad_edge
 }
 
 test "a sound wafer is too far off center, the wrong size or has no notch" {
