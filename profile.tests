@@ -27,26 +27,39 @@ fn plain_lows(samples: [Sample]) -> List<Lows> {
   lows
 }
 
-test "the lows are the plain ones, however the turn is cut up" (seed: u32) {
-  var rng = random.new(seed)
-  count = rng.choice([1_440, 3_599, 3_600, 5_399, 7_200, rng.between(1_440, 12_000)]) else never
+// A turn's samples, and the profile that took them in a chunk at a time.
+data Turn { samples: List<Sample>, profile: Profile }
+
+fn any_turn(edit rng: random.Rng, count: SampleCount, shortest: Int, longest: Int) -> Turn {
   samples = List.filled_by(count, _ => Sample.wrap(rng.next()))
   var profile = Profile.new(count)
-  for chunk in samples.chunks(rng.between(1, 50)) { profile.add(chunk) }
-  expect profile.lows[..] == plain_lows(samples)[..]
-  expect profile.sectors[..] == plain_sectors(samples)[..]
-}
-
-test "the totals are the plain ones, however the turn is cut up" (extra: u8, seed: u32) {
-  var rng = random.new(seed)
-  samples = List.filled_by(1_440 + Int(extra) * 3, _ => Sample.wrap(rng.next()))
-  var profile = Profile.new(samples.size)
   while not profile.is_complete() {
-    size = min(rng.below(40), samples.size - profile.received)
+    size = min(rng.between(shortest, longest), count - profile.received)
     profile.add(samples[profile.received..profile.received + size])
   }
 
-  expect profile.sectors[..] == plain_sectors(samples)[..]
+  Turn { samples, profile }
+}
+
+// The first comes in even chunks, and often has a count at which the strips change size. The second
+// is short, and comes in uneven chunks, some of them empty.
+fn any_turns(seed: u32, extra: u8) -> List<Turn> {
+  var rng = random.new(seed)
+  count = rng.choice([1_440, 3_599, 3_600, 5_399, 7_200, rng.between(1_440, 12_000)]) else never
+  size = rng.between(1, 50)
+  [any_turn(edit rng, count, size, size), any_turn(edit rng, 1_440 + Int(extra) * 3, 0, 39)]
+}
+
+test "the lows are the plain ones, however the turn is cut up" (seed: u32, extra: u8) {
+  for Turn { samples, profile } in any_turns(seed, extra) {
+    expect profile.lows[..] == plain_lows(samples)[..]
+  }
+}
+
+test "the totals are the plain ones, however the turn is cut up" (seed: u32, extra: u8) {
+  for Turn { samples, profile } in any_turns(seed, extra) {
+    expect profile.sectors[..] == plain_sectors(samples)[..]
+  }
 }
 
 test "strips longer than a run hold the largest samples exactly" {

@@ -138,7 +138,11 @@ test "a mixed cassette is sorted out in one batch" with Robot = mixed() {
 
 test "losing vacuum during the spin marks a wafer with flats too" with Robot = mixed() {
   var driver = Driver.start(setup)
-  Robot.cause(each<Trouble>(:leak, :slip), 17)
+
+  // The pick takes 5 calls, setting the wafer on the aligner 6 and starting the spin 4. Vacuum is
+  // lost once two chunks of its samples have been read.
+  Robot.cause(each<Trouble>(:leak, :slip), 5 + 6 + 4 + 2)
   expect driver.center_all(90_000) fails Interrupted { fault: :vacuum_lost, placements: [] }
+  expect Robot.run.calls.last()?.args.command == :spin(7_200)
   expect driver.ledger.wafers[0] == ledger.Wafer { location: :aligner, is_uncertain: true }
 }
