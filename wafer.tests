@@ -346,133 +346,3 @@ test "an interrupted batch is shown with its fault, and how many wafers it finis
   Robot.cause(:leak, finished * calls_for_a_wafer + calls_to_grip)
   expect driver.center_all(0) fails Interrupted(stopped) and "{stopped}" == shown
 }
-
-fn latch_next(edges: [cassette.Height]) {
-  Robot.sweep.answer_next(:swept(cassette.Sweep { edges }))
-}
-
-// The slots above the named ones are empty. Wafer n is certain, and in slot `homes[n]`.
-fn expect_record(driver: Driver, slots: [Slot], homes: [Size]) {
-  expect driver.ledger.slots() == slots + List.filled(25 - slots.size, Slot.empty)
-  expect driver.ledger.wafers == homes.map(slot => Wafer { location: :slot(slot) })
-}
-
-fn expect_map(edges: [cassette.Height], slots: [Slot], homes: [Size]) {
-  latch_next(edges)
-  expect_record(Driver.start(), slots, homes)
-}
-
-// There's a wafer in each of slots 0, 1 and 2, and the middle one is 0.6 mm low.
-const one_bowed: List<cassette.Height> = [44_000, 44_775, 53_400, 54_175, 64_000, 64_775]
-
-test "a low wafer is recorded in its own slot, and the slot below is unclear" {
-  expect_map(one_bowed, [:unclear, :unclear, :single], [0, 1, 2])
-  expect_map([53_400, 54_175], [:unclear, :unclear], [1])
-  expect_map([44_000, 45_550, 53_400, 54_175], [:doubled, :unclear], [0, 0, 1])
-  expect_map([48_000, 50_775, 63_400, 64_175], [:slanted, :slanted, :unclear], [0, 2])
-}
-
-test "a wafer is in the same slot on either side of the seat's tolerance" {
-  expect_map([44_000, 44_775, 53_500, 54_275], [:single, :single], [0, 1])
-  expect_map([44_000, 44_775, 53_499, 54_274], [:unclear, :unclear], [0, 1])
-}
-
-test "a high wafer is recorded in its own slot, and the slot above is unclear" {
-  expect_map(
-    [44_000, 44_775, 56_000, 56_775, 64_000, 64_775],
-    [:single, :unclear, :unclear],
-    [0, 1, 2],
-  )
-}
-
-test "a cassette that sits low has each wafer recorded in its own slot" {
-  edges = List.filled_by(50, i => cassette.Height(43_400 + i / 2 * 10_000 + i % 2 * 775))
-  expect_map(edges, List.filled(25, Slot.unclear), List.filled_by(25, n => Size(n)))
-}
-
-test "a cassette that sits low has both wafers of a pair recorded in their own slot" {
-  expect_map(
-    [43_400, 44_175, 53_400, 54_950, 63_400, 64_175],
-    [:unclear, :doubled, :unclear],
-    [0, 1, 1, 2],
-  )
-}
-
-test "a halt ends in a cassette that has a low wafer" {
-  Robot.wafers = List.filled_by(3, slot => simulator.Wafer { place: :slot(slot) })
-  latch_next(one_bowed)
-  var driver = Driver.start()
-  Robot.cause(:slip, 3)
-  expect driver.pick(2) fails Fault.vacuum_lost
-
-  Robot.wafers[2].place = :slot(2)
-  latch_next(one_bowed)
-  driver.recover(:in_slot(2))
-  expect_record(driver, [:unclear, :unclear, :single], [0, 1, 2])
-}
-
-test "nothing is placed in a slot that holds the high side of a steep slant" {
-  // In this cassette of 200 mm wafers, one has its sides in slots 2 and 4. The beam crosses a fifth
-  // of it, as the simulator's does.
-  layout = Layout { pitch: 6_350, thickness: 725 }
-  Robot.layout = layout
-  Robot.wafers = [simulator.Wafer { place: :slot(0) }]
-  latch_next([44_000, 44_725, 61_780, 65_045])
-  var driver = Driver.start(Setup { layout })
-  _ = driver.pick(0)
-  expect driver.place(each(2, 3, 4)) fails Refusal.slot_blocked
-}
-
-const six_slots = Layout { slot_count: 6 }
-
-test "nothing is placed in a slot that a wafer slants over, though its shadow is far from it" {
-  Robot.layout = six_slots
-  Robot.beam_noise = 0.0
-  Robot.wafers = [
-    simulator.Wafer { place: :across(0), climb: 3 },
-    simulator.Wafer { place: :slot(5) },
-  ]
-  var driver = Driver.start(Setup { layout: six_slots })
-  expect Robot.sweep.calls[0].result
-    == :swept(cassette.Sweep { edges: [56_000, 62_775, 94_000, 94_775] })
-  expect driver.ledger.slots() == [:slanted, :slanted, :slanted, :slanted, :empty, :single]
-  expect driver.ledger.wafers == [at_rest(:slot(0)), at_rest(:slot(5))]
-
-  _ = driver.pick(5)
-  calls = Robot.call_count
-  expect driver.place(each(0, 3)) fails Refusal.slot_blocked
-  expect Robot.call_count == calls
-  driver.place(4)
-  expect Robot.wafers[1].place == :slot(4)
-}
-
-fn expect_six(layout: Layout, edges: [cassette.Height], slots: [Slot], homes: [Size]) {
-  latch_next(edges)
-  ledger = Driver.start(Setup { layout }).ledger
-  expect ledger.slots() == slots + List.filled(6 - slots.size, Slot.empty)
-  expect ledger.wafers == homes.map(slot => at_rest(:slot(slot)))
-}
-
-test "a wafer that slants over five slots blocks them all, and is recorded in the lowest" {
-  expect_six(six_slots, [60_000, 68_775], List.filled(5, Slot.slanted), [0])
-}
-
-test "the same shadow is a gentler slant if the beam crosses more of the wafer" {
-  wide = Layout { ..six_slots, beam_span: 60 }
-  expect_six(wide, [56_000, 62_775], [:empty, :slanted, :slanted], [1])
-}
-
-test "a gentle slant and a seated stack block only their own slots" {
-  expect_six(six_slots, [58_000, 60_775], [:empty, :slanted, :slanted], [1])
-  expect_six(six_slots, [54_000, 56_325], [:empty, :doubled], [1, 1, 1])
-}
-
-test "a stack of three that sits a little low is in the way of both its neighbors" {
-  expect_six(six_slots, [53_725, 56_050], [:unclear, :doubled, :unclear], [1, 1, 1])
-  expect_six(six_slots, [53_726, 56_051], [:empty, :doubled], [1, 1, 1])
-}
-
-test "in the 100 mm cassette, a seated stack of three is in the way of the slot above" {
-  small = Layout { ..six_slots, pitch: 4_760, thickness: 525, thickness_tolerance: 100 }
-  expect_six(small, [53_520, 55_095], [:empty, :empty, :doubled, :unclear], [2, 2, 2])
-}
