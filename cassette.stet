@@ -148,7 +148,7 @@ pub fn Layout.read_slot(self, shadows: [Shadow], slot: Int) -> Reading {
   claim if shadows.all(shadow => is_swept(self, shadow)) {
     result.wafer_count == shadows.sum(shadow => share(self, shadow, slot))
   } by {
-    only_intruders_count(self, shadows, slot)
+    only_shadows_in_the_way_count(self, shadows, slot)
     if seen.size == 1 { neighbors_decide(self, seen[0], slot) }
   }
 

@@ -45,7 +45,7 @@ proof fn pair_adds_two(layout: Layout, shadows: [Shadow], slot: Int) {
 }
 
 // A wafer is always in the way of the slot where it belongs, so the other shadows add nothing.
-proof fn only_intruders_count(layout: Layout, shadows: [Shadow], slot: Int) {
+proof fn only_shadows_in_the_way_count(layout: Layout, shadows: [Shadow], slot: Int) {
   require 0 <= slot < layout.slot_count and shadows.all(shadow => is_swept(layout, shadow))
 
   spec seen = shadows.filter(shadow => is_in_the_way(layout, shadow, slot))
